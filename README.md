@@ -1,0 +1,4 @@
+# Continuing Education Renewal Office
+
+An HTTP service on Postgres, where reviewers credit professionals' course hours toward the renewal
+of their certificates.
