@@ -1,13 +1,15 @@
 // Who is calling, and which rows they may reach. A statement takes each table from one of these
 // functions, and the library adds the owner's condition, so a handler can't forget it.
 
+import error
 import json { Json }
 import keys
 import sql { Row }
 import server/auth
-import server/http { SignedIn }
+import server/http { SignedIn, Staff }
 import server/row_ids
 import server/tables
+import server/verbs
 
 // ## Callers
 
@@ -17,7 +19,7 @@ pub Role is Json
 pub Role is Row
 
 // The first migration adds this account.
-const first_administrator_id = 1
+pub const first_administrator_id = 1
 
 data TokenOwner is Row { id: Int, role: Role }
 
@@ -40,6 +42,19 @@ pub fn sign_in(request: http.SignInRequest, admin_token: keys.Key) -> auth.SignI
   })
 }
 
+pub check Administrator { staff: Staff<Text> }
+
+pub Administrator is verbs.Caller<Text> {
+  checks = ["administrator"]
+  fn admit(take by: Staff<Text>, _given: (), edit _tx: verbs.NoDatabase) -> Administrator {
+    if by.role != Int(Role.administrator) {
+      fail error.forbidden("Only an administrator may do that.")
+    }
+
+    Administrator { staff: by }
+  }
+}
+
 // ## Accounts
 
 pub type Accounts {}
@@ -56,4 +71,12 @@ pub Accounts is row_ids.Table {
 
 pub fn own_account(caller: SignedIn<Text>) -> sql.Rows<Accounts> {
   Accounts.readable(caller.owner())
+}
+
+pub fn accounts(staff: Staff<Text>) -> sql.Rows<Accounts> {
+  Accounts.whole().for_staff(staff).read_only()
+}
+
+pub fn Administrator.accounts(self) -> sql.Writable<Accounts, sql.Everyone> {
+  Accounts.whole().for_staff(@staff)
 }

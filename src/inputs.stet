@@ -1,0 +1,10 @@
+// Inputs that several routes take.
+import unicode
+import server/owned
+
+pub type Name = Text
+  where 1 <= it.char_count() <= 200, "must have 1 to 200 characters",
+    not unicode.trim(it).is_empty(), "can't be blank"
+
+// Reads a list's `after` and `limit` from the query string.
+pub type Paging = owned.Wanted<100>
