@@ -80,3 +80,18 @@ pub fn accounts(staff: Staff<Text>) -> sql.Rows<Accounts> {
 pub fn Administrator.accounts(self) -> sql.Writable<Accounts, sql.Everyone> {
   Accounts.whole().for_staff(@staff)
 }
+
+// ## Programs
+// Everyone may read them.
+
+pub type Programs {}
+Programs is tables.Shared { name = "program" }
+
+pub Programs is row_ids.Table {
+  Key = Int
+  fn column() -> row_ids.Column { Programs.whole().ids_in("id") }
+}
+
+pub fn programs() -> sql.Rows<Programs> { Programs.rows().read_only() }
+
+pub fn Administrator.programs(self) -> sql.Writable<Programs, sql.Everyone> { Programs.rows() }

@@ -22,5 +22,17 @@ pub Migrations is db.Schema {
         insert into account (name, role) values ('Administrator', 'administrator')
         """,
     ),
+    db.step(
+      "create_program",
+      """
+        create table program (
+          id bigserial primary key,
+          name text not null unique,
+          cycle_months integer not null check (cycle_months > 0),
+          required_hours numeric(7, 2) not null check (required_hours >= 0),
+          carryover_limit numeric(7, 2) not null check (carryover_limit >= 0),
+          category_caps jsonb not null)
+        """,
+    ),
   ]
 }

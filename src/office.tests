@@ -3,7 +3,7 @@
 import json
 import keys { FakeKeys }
 import server/db { Schema }
-import server/scenarios { TestClient, as_user }
+import server/scenarios { Reply, TestClient, as_user }
 import server/test_db
 import ./database
 import ./main
@@ -30,4 +30,23 @@ pub fn add_person(name: Str, role: Str = "professional") -> Person {
     .post("/accounts", json.object().put("name", name).put("role", role).finish())
     .int_at("id")
   Person { id, client: with_token(name, admin().post("/accounts/{id}/token", "").text_at("token")) }
+}
+
+// Returns a program's rules as JSON. Live courses have no cap.
+pub fn rules(required: Int = 30, carryover_limit: Int = 10, self_study_cap: Int = 8) -> Text {
+  caps = "\{\"live\":null,\"self_study\":{self_study_cap}}"
+  "\{\"required_hours\":{required},\"carryover_limit\":{carryover_limit},\"category_caps\":{caps}}"
+}
+
+// Its cycles last a year.
+pub fn add_program(name: Str = "Nursing", with_rules: Str = rules()) -> Int {
+  body = json.object().put("name", name).put("cycle_months", 12).raw("rules", with_rules)
+  admin().post("/programs", body.finish()).int_at("id")
+}
+
+pub fn change_program(client: TestClient, id: Int, new_rules: Str) -> Reply {
+  client.put(
+    "/programs/{id}",
+    json.object().put("cycle_months", 12).raw("rules", new_rules).finish(),
+  )
 }

@@ -1,0 +1,77 @@
+// A program is a kind of certificate, with the rules for renewing it. Administrators set those.
+import error
+import json { Json }
+import sql { Row }
+import server/db { Page, Tx }
+import server/http { Created, SignedIn }
+import server/row_ids { Id }
+import server/verbs { Verbs }
+import ./access { Administrator, Programs }
+import ./hours { Amount }
+import ./inputs { Name, Paging }
+
+pub fn add_routes(edit router: http.Router<Text>) {
+  router.read("GET /programs", list_programs)
+  router.read("GET /programs/:id", show_program)
+  router.change("POST /programs", add_program)
+  router.change("PUT /programs/:id", change_program)
+}
+
+// A category has one spelling, so that another can't be used to get around its cap.
+pub type Category = Text
+  where 1 <= it.size <= 40 and it.bytes.all(b => b is 'a'..='z' | '0'..='9' | '_'),
+    "must have 1 to 40 lower-case letters, digits and underscores"
+
+// Every category that's accepted, with its cap, or none if it has no cap.
+pub type CategoryCaps = Map<Category, Amount?>
+  where 1 <= it.size <= 100, "must list 1 to 100 categories"
+
+pub data Rules is Json, Row {
+  required_hours: Amount,
+  carryover_limit: Amount,
+  category_caps: json.AsText<CategoryCaps>,
+}
+
+pub type CycleMonths = Int where 1 <= it <= 1200
+
+pub data Program is Json, Row {
+  id: Id<Programs>,
+  name: Text,
+  cycle_months: CycleMonths,
+  rules: Rules,
+}
+
+Program is row_ids.Searchable { skip rules }
+
+fn list_programs(_: SignedIn<Text>, paging: Paging) -> Page<Program> {
+  db.page<Program>(access.programs(), "id", paging.page())
+}
+
+fn show_program(_: SignedIn<Text>, id: Int) -> Program {
+  error.found(db.find<Program>(access.programs(), id))
+}
+
+data NewProgram is Json { name: Name, cycle_months: CycleMonths, rules: Rules }
+
+fn add_program(admin: Administrator, edit tx: Tx, new: NewProgram) -> Created<Program> {
+  Created(
+    tx.execute_one<Program>("""
+      insert into {admin.programs()} (name, cycle_months, required_hours, carryover_limit, category_caps)
+      values ({new.name}, {new.cycle_months}, {new.rules.required_hours}, {new.rules.carryover_limit},
+        {new.rules.category_caps})
+      on conflict (name) do nothing returning *
+      """)
+      else fail error.conflict("Another program has that name.", code: "name_taken")
+  )
+}
+
+data ProgramChange is Json { cycle_months: CycleMonths, rules: Rules }
+
+fn change_program(admin: Administrator, edit tx: Tx, id: Int, change: ProgramChange) -> Program {
+  error.found(tx.execute_one<Program>("""
+    update {admin.programs()}
+    set cycle_months = {change.cycle_months}, required_hours = {change.rules.required_hours},
+      carryover_limit = {change.rules.carryover_limit}, category_caps = {change.rules.category_caps}
+    where id = {id} returning *
+    """))
+}
