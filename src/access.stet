@@ -6,7 +6,7 @@ import json { Json }
 import keys
 import sql { Row }
 import server/auth
-import server/http { SignedIn, Staff }
+import server/http { MaybeStaff, SignedIn, Staff }
 import server/row_ids
 import server/tables
 import server/verbs
@@ -95,3 +95,43 @@ pub Programs is row_ids.Table {
 pub fn programs() -> sql.Rows<Programs> { Programs.rows().read_only() }
 
 pub fn Administrator.programs(self) -> sql.Writable<Programs, sql.Everyone> { Programs.rows() }
+
+// ## A professional's records
+// Staff see everyone's, and a professional only their own.
+
+pub type Certificates {}
+
+Certificates is tables.OfMember {
+  name = "certificate"
+  member_column = "holder_id"
+}
+
+pub Certificates is row_ids.Table {
+  Key = Int
+  fn column() -> row_ids.Column { Certificates.whole().ids_in("id") }
+}
+
+pub fn visible_certificates(user: MaybeStaff<Text>) -> sql.Rows<Certificates> {
+  if user.staff is some(staff) { return Certificates.whole().for_staff(staff).read_only() }
+  Certificates.readable(user.caller.owner())
+}
+
+pub fn Administrator.certificates(self) -> sql.Writable<Certificates, sql.Everyone> {
+  Certificates.whole().for_staff(@staff)
+}
+
+pub type Cycles {}
+
+Cycles is tables.OfMember {
+  name = "cycle"
+  member_column = "holder_id"
+}
+
+pub fn visible_cycles(user: MaybeStaff<Text>) -> sql.Rows<Cycles> {
+  if user.staff is some(staff) { return Cycles.whole().for_staff(staff).read_only() }
+  Cycles.readable(user.caller.owner())
+}
+
+pub fn Administrator.cycles(self) -> sql.Writable<Cycles, sql.Everyone> {
+  Cycles.whole().for_staff(@staff)
+}

@@ -34,5 +34,36 @@ pub Migrations is db.Schema {
           category_caps jsonb not null)
         """,
     ),
+    // A cycle repeats its certificate's holder, so that each row says whose it is. The foreign key
+    // keeps the two the same.
+    db.step(
+      "create_certificate_and_cycle",
+      """
+        create table certificate (
+          id bigserial primary key,
+          number text not null unique,
+          holder_id bigint not null references account,
+          program_id bigint not null references program,
+          unique (holder_id, id));
+        create table cycle (
+          id bigserial primary key,
+          certificate_id bigint not null,
+          holder_id bigint not null,
+          number integer not null check (number > 0),
+          starts_on date not null,
+          ends_on date not null check (ends_on >= starts_on),
+          required_hours numeric(7, 2) not null check (required_hours >= 0),
+          carryover_limit numeric(7, 2) not null check (carryover_limit >= 0),
+          category_caps jsonb not null,
+          carried_in numeric(7, 2) not null check (carried_in >= 0),
+          renewed_on date,
+          carried_out numeric(7, 2) check (carried_out between 0 and carryover_limit),
+          check ((renewed_on is null) = (carried_out is null)),
+          foreign key (holder_id, certificate_id) references certificate (holder_id, id),
+          unique (holder_id, id),
+          unique (certificate_id, number));
+        create unique index one_open_cycle on cycle (certificate_id) where renewed_on is null
+        """,
+    ),
   ]
 }

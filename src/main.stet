@@ -10,12 +10,16 @@ import server/db { Db, Tx }
 import server/http
 import ./access { Role }
 import ./accounts
+import ./certificates
+import ./cycles
 import ./database
 import ./programs
 
 fn add_routes(edit router: http.Router<Text>) {
   accounts.add_routes(edit router)
   programs.add_routes(edit router)
+  certificates.add_routes(edit router)
+  cycles.add_routes(edit router)
   router.health("/healthz", () => true)
 }
 

@@ -50,3 +50,12 @@ pub fn change_program(client: TestClient, id: Int, new_rules: Str) -> Reply {
     json.object().put("cycle_months", 12).raw("rules", new_rules).finish(),
   )
 }
+
+pub fn issue(holder: Person, program_id: Int, number: Str, starts_on: Str = "2027-01-01") -> Reply {
+  body = json.object()
+    .put("number", number)
+    .put("holder_id", holder.id)
+    .put("program_id", program_id)
+    .put("starts_on", starts_on)
+  admin().post("/certificates", body.finish())
+}

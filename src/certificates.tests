@@ -1,0 +1,64 @@
+import keys
+import server/scenarios
+import ./office { add_person, add_program, admin, rules, with_server }
+
+with scenarios
+with Keys, keys.KeyChecks = office.test_keys()
+
+test "a new certificate has a first cycle, which keeps the rules that it opened under" {
+  with_server(() => {
+    (ann, program) = (add_person("ann"), add_program())
+    issued = office.issue(ann, program, "N-1")
+    expect issued.status() == 201 and issued.text_at("deadline") == "2027-12-31"
+
+    expect office.change_program(admin(), program, rules(required: 99)).status() == 200
+    cycle = ann.client.get("/cycles/{issued.int_at("cycle_id")}")
+    expect cycle.int_at("number") == 1 and cycle.json_at("carried_in") == "0.00"
+    expect cycle.json_at("rules.required_hours") == "30.00"
+  })
+}
+
+test "a certificate is good through its deadline" {
+  with_server(() => {
+    (ann, program) = (add_person("ann"), add_program())
+    expect office.issue(ann, program, "N-1", "2026-03-02").json_at("is_expired") == "false"
+    expect office.issue(ann, program, "N-2", "2026-03-01").json_at("is_expired") == "true"
+  })
+}
+
+test "staff see every certificate and cycle, and a professional only their own" {
+  with_server(() => {
+    (ann, bo, rex) = (add_person("ann"), add_person("bo"), add_person("rex", "reviewer"))
+    program = add_program()
+    issued = office.issue(ann, program, "N-1")
+    _ = office.issue(bo, program, "N-2")
+    (id, cycle_id) = (issued.int_at("id"), issued.int_at("cycle_id"))
+
+    for path in ["/certificates/{id}", "/cycles/{cycle_id}"] {
+      expect ann.client.get(path).status() == 200 and rex.client.get(path).status() == 200
+      expect bo.client.get(path).status() == 404
+    }
+
+    for path in ["/certificates?holder_id={ann.id}", "/cycles?certificate_id={id}"] {
+      expect rex.client.get(path).int_at("items.size") == 1
+      expect bo.client.get(path).int_at("items.size") == 0
+    }
+
+    expect rex.client.get("/certificates").int_at("items.size") == 2
+  })
+}
+
+test "a certificate needs a professional, a program, a new number and real dates" {
+  with_server(() => {
+    (ann, rex, program) = (add_person("ann"), add_person("rex", "reviewer"), add_program())
+    expect office.issue(rex, program, "N-1").text_at("field") == "holder_id"
+    expect office.issue(ann, 99, "N-1").text_at("field") == "program_id"
+    for starts_on in ["9999-06-01", "0000-01-01", "2027-02-30"] {
+      expect office.issue(ann, program, "N-1", starts_on).status() == 400
+    }
+
+    expect office.issue(ann, program, "N-1").status() == 201
+    expect office.issue(ann, program, "N-1").text_at("code") == "number_taken"
+    expect rex.client.post("/certificates", "\{}").status() == 403
+  })
+}

@@ -1,0 +1,74 @@
+// A certificate's renewal cycles. Each has its own copy of the program's rules.
+import error
+import json { Json }
+import sql { Row }
+import time { Date }
+import server/db { Page, Tx }
+import server/http { MaybeStaff }
+import server/row
+import server/verbs { Verbs }
+import ./access { Cycles }
+import ./calendar
+import ./hours { Amount }
+import ./inputs { Paging }
+import ./programs { Program, Rules }
+
+pub fn add_routes(edit router: http.Router<Text>) {
+  router.read("GET /cycles", list_cycles)
+  router.read("GET /cycles/:id", show_cycle)
+}
+
+pub data Cycle is Row {
+  id: Int,
+  certificate_id: Int,
+  holder_id: Int,
+  number: Int,  // A certificate's first cycle is 1.
+  starts_on: Date,
+  ends_on: Date,
+  rules: Rules,
+  carried_in: Amount,
+  renewed_on: Date?,
+  carried_out: Amount?,
+}
+
+pub Cycle is Json { writes_null = true }
+
+data Filter is http.Query { certificate_id: Int? = none }
+
+fn list_cycles(user: MaybeStaff<Text>, filter: Filter, paging: Paging) -> Page<Cycle> {
+  var rows = access.visible_cycles(user)
+  if filter.certificate_id is some(id) { rows = rows.where("certificate_id = {id}") }
+  db.page<Cycle>(rows, "id", paging.page())
+}
+
+fn show_cycle(user: MaybeStaff<Text>, id: Int) -> Cycle {
+  error.found(db.find<Cycle>(access.visible_cycles(user), id))
+}
+
+pub data Opening {
+  certificate_id: Int,
+  holder_id: Int,
+  number: Int,
+  starts_on: Date,
+  carried_in: Amount,
+}
+
+// Adds a cycle, under the program's rules as they are now.
+pub fn open(
+  edit tx: Tx,
+  rows: sql.Writable<Cycles, sql.Everyone>,
+  program: Program,
+  new: Opening,
+) -> Cycle {
+  ends_on = calendar.last_day(new.starts_on, program.cycle_months)
+    else fail error.bad_request("The cycle would end after the year 9999.")
+
+  rules = program.rules
+  row.required(tx.execute_one<Cycle>("""
+    insert into {rows} (certificate_id, holder_id, number, starts_on, ends_on, carried_in,
+      required_hours, carryover_limit, category_caps)
+    values ({new.certificate_id}, {new.holder_id}, {new.number}, {new.starts_on}, {ends_on},
+      {new.carried_in}, {rules.required_hours}, {rules.carryover_limit}, {rules.category_caps})
+    returning *
+    """))
+}
