@@ -135,3 +135,26 @@ pub fn visible_cycles(user: MaybeStaff<Text>) -> sql.Rows<Cycles> {
 pub fn Administrator.cycles(self) -> sql.Writable<Cycles, sql.Everyone> {
   Cycles.whole().for_staff(@staff)
 }
+
+pub fn own_cycles(caller: SignedIn<Text>) -> sql.Rows<Cycles> { Cycles.readable(caller.owner()) }
+
+pub type Submissions {}
+
+Submissions is tables.OfMember {
+  name = "submission"
+  member_column = "holder_id"
+}
+
+pub Submissions is row_ids.Table {
+  Key = Int
+  fn column() -> row_ids.Column { Submissions.whole().ids_in("id") }
+}
+
+pub fn visible_submissions(user: MaybeStaff<Text>) -> sql.Rows<Submissions> {
+  if user.staff is some(staff) { return Submissions.whole().for_staff(staff).read_only() }
+  Submissions.readable(user.caller.owner())
+}
+
+pub fn own_submissions(caller: SignedIn<Text>) -> sql.Writable<Submissions> {
+  Submissions.writable(caller.owner())
+}

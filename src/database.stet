@@ -65,5 +65,28 @@ pub Migrations is db.Schema {
         create unique index one_open_cycle on cycle (certificate_id) where renewed_on is null
         """,
     ),
+    // `course_counts_once` covers all of a professional's cycles and certificates.
+    db.step(
+      "create_submission",
+      """
+        create table submission (
+          id bigserial primary key,
+          cycle_id bigint not null,
+          holder_id bigint not null,
+          provider text not null,
+          course_code text not null,
+          course_key bytea not null,
+          category text not null,
+          hours numeric(7, 2) not null check (hours > 0),
+          completed_on date not null,
+          submitted_at timestamptz not null default now(),
+          status text not null default 'pending' check (status in ('pending', 'credited', 'rejected')),
+          foreign key (holder_id, cycle_id) references cycle (holder_id, id));
+        create unique index course_counts_once on submission (holder_id, course_key)
+          where status <> 'rejected';
+        create index submission_by_cycle on submission (cycle_id, id);
+        create index submission_by_holder on submission (holder_id, id)
+        """,
+    ),
   ]
 }

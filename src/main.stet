@@ -14,12 +14,14 @@ import ./certificates
 import ./cycles
 import ./database
 import ./programs
+import ./submissions
 
 fn add_routes(edit router: http.Router<Text>) {
   accounts.add_routes(edit router)
   programs.add_routes(edit router)
   certificates.add_routes(edit router)
   cycles.add_routes(edit router)
+  submissions.add_routes(edit router)
   router.health("/healthz", () => true)
 }
 

@@ -6,6 +6,7 @@ import server/db { Schema }
 import server/scenarios { Reply, TestClient, as_user }
 import server/test_db
 import ./database
+import ./hours { Hours }
 import ./main
 
 const admin_token: Str = "the administrator's token for tests"
@@ -58,4 +59,26 @@ pub fn issue(holder: Person, program_id: Int, number: Str, starts_on: Str = "202
     .put("program_id", program_id)
     .put("starts_on", starts_on)
   admin().post("/certificates", body.finish())
+}
+
+// Issues a certificate, and returns the id of its first cycle.
+pub fn first_cycle(holder: Person, program_id: Int, starts_on: Str = "2027-01-01") -> Int {
+  issue(holder, program_id, "{holder.id}/{program_id}/{starts_on}", starts_on).int_at("cycle_id")
+}
+
+pub fn submit(
+  holder: Person,
+  cycle_id: Int,
+  code: Str,
+  amount: Hours = 5,
+  category: Str = "live",
+  completed_on: Str = "2027-02-01",
+) -> Reply {
+  body = json.object()
+    .put("provider", "Acme")
+    .put("course_code", code)
+    .put("category", category)
+    .put("hours", amount)
+    .put("completed_on", completed_on)
+  holder.client.post("/cycles/{cycle_id}/submissions", body.finish())
 }

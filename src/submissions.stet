@@ -1,0 +1,133 @@
+// Professionals submit their courses' hours, and may withdraw one until it's decided.
+import error
+import json { Json }
+import sql { Row }
+import time { Date }
+import server/db { Page, Tx }
+import server/http { Created, MaybeStaff, SignedIn }
+import server/row
+import server/row_ids { Id }
+import server/verbs { Verbs }
+import ./access { Submissions }
+import ./calendar
+import ./courses
+import ./cycles { Cycle }
+import ./hours { Amount }
+import ./inputs { Name, Paging }
+import ./programs { Category }
+
+pub fn add_routes(edit router: http.Router<Text>) {
+  router.read("GET /submissions", list_submissions)
+  router.read("GET /submissions/:id", show_submission)
+  router.change("POST /cycles/:id/submissions", submit)
+  router.change("DELETE /submissions/:id", withdraw)
+}
+
+const max_per_cycle = 1000
+
+pub type Status = pending | credited | rejected
+pub Status is Json
+pub Status is Row
+
+pub data Submission is Row {
+  id: Id<Submissions>,
+  cycle_id: Int,
+  holder_id: Int,
+  provider: Text,
+  course_code: Text,
+  category: Text,
+  hours: Amount,
+  completed_on: Date,
+  submitted_at: Moment,
+  status: Status,
+}
+
+pub Submission is Json { writes_null = true }
+
+data Filter is http.Query { cycle_id: Int? = none, status: Status? = none }
+
+fn list_submissions(user: MaybeStaff<Text>, filter: Filter, paging: Paging) -> Page<Submission> {
+  var rows = access.visible_submissions(user)
+  if filter.cycle_id is some(id) { rows = rows.where("cycle_id = {id}") }
+  if filter.status is some(status) { rows = rows.where("status = {status}") }
+  db.page<Submission>(rows, "id", paging.page())
+}
+
+fn show_submission(user: MaybeStaff<Text>, id: Int) -> Submission {
+  error.found(db.find<Submission>(access.visible_submissions(user), id))
+}
+
+pub type CourseHours = Amount where it > 0
+
+data NewSubmission is Json {
+  provider: Name,
+  course_code: Name,
+  category: Category,
+  hours: CourseHours,
+  completed_on: Date,
+}
+
+// A course counts only in the cycle that it was completed in. The paperwork may come later.
+fn check_fits(new: NewSubmission, cycle: Cycle, today: Date) {
+  claim succeeds
+    == (cycle.renewed_on is none
+      and cycle.rules.category_caps.value.has(new.category)
+      and cycle.starts_on <= new.completed_on <= cycle.ends_on
+      and new.completed_on <= today)
+
+  if cycle.renewed_on is not none {
+    fail error.conflict("That cycle has been renewed.", code: "already_renewed")
+  }
+
+  if not cycle.rules.category_caps.value.has(new.category) {
+    fail error.bad_request("The cycle's rules have no such category.", code: "unknown_category")
+  }
+
+  if new.completed_on > today {
+    fail error.bad_request("The course hasn't been completed yet.", code: "not_completed")
+  }
+
+  if new.completed_on < cycle.starts_on or new.completed_on > cycle.ends_on {
+    fail error.bad_request("The course wasn't completed during that cycle.", code: "outside_cycle")
+  }
+}
+
+fn submit(caller: SignedIn<Text>, edit tx: Tx, id: Int, new: NewSubmission) -> Created<Submission> {
+  cycle = error.found(tx.find<Cycle>(access.own_cycles(caller), id))
+  check_fits(new, cycle, calendar.today())
+
+  own = access.own_submissions(caller)
+  if row.required(tx.one<Int>("select count(*) from {own} where cycle_id = {id}"))
+      >= max_per_cycle {
+    fail error.conflict(
+      "A cycle can have {max_per_cycle} submissions.",
+      code: "too_many_submissions",
+    )
+  }
+
+  course_key = courses.key(new.provider, new.course_code)
+  Created(
+    tx.execute_one<Submission>("""
+      insert into {own} (cycle_id, provider, course_code, course_key, category, hours, completed_on)
+      values ({id}, {new.provider}, {new.course_code}, {course_key}, {new.category}, {new.hours},
+        {new.completed_on})
+      on conflict (holder_id, course_key) where status <> 'rejected' do nothing returning *
+      """)
+      else fail error.conflict(
+        "That course is already credited, or waiting for review.",
+        code: "duplicate_course",
+      )
+  )
+}
+
+fn withdraw(caller: SignedIn<Text>, edit tx: Tx, id: Int) {
+  own = access.own_submissions(caller)
+  error.found(tx.find<Submission>(own, id)).check_pending()
+  tx.must_change("delete from {own} where id = {id}")
+}
+
+pub fn Submission.check_pending(self) {
+  if @status != :pending {
+    fail error.conflict("That submission has been decided.", code: "already_decided")
+  }
+}

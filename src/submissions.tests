@@ -1,0 +1,80 @@
+import keys
+import tasks
+import server/scenarios
+import ./office { Person, add_person, add_program, admin, first_cycle, with_server }
+
+with scenarios
+with Keys, keys.KeyChecks = office.test_keys()
+
+test "a submission is its holder's alone, though staff see it" {
+  with_server(() => {
+    (ann, bo, rex) = (add_person("ann"), add_person("bo"), add_person("rex", "reviewer"))
+    cycle = first_cycle(ann, add_program())
+    id = office.submit(ann, cycle, "A1", 2.5).int_at("id")
+    expect ann.client.get("/submissions/{id}").json_at("hours") == "2.50"
+    expect rex.client.get("/submissions?status=pending&cycle_id={cycle}").int_at("items.0.id") == id
+    expect rex.client.get("/submissions?status=credited").int_at("items.size") == 0
+
+    expect bo.client.get("/submissions/{id}").status() == 404
+    expect bo.client.get("/submissions?cycle_id={cycle}").int_at("items.size") == 0
+    for other in [bo, rex] {
+      expect office.submit(other, cycle, "B1").status() == 404
+      expect other.client.delete("/submissions/{id}").status() == 404
+    }
+  })
+}
+
+test "a course has to be completed, within the cycle's dates and in one of its categories" {
+  with_server(() => {
+    (ann, program) = (add_person("ann"), add_program())
+    (cycle, ended) = (first_cycle(ann, program), first_cycle(ann, program, "2026-01-01"))
+    expect office.submit(ann, cycle, "A", completed_on: "2027-01-01").status() == 201
+    expect office.submit(ann, cycle, "B", completed_on: "2027-03-01").status() == 201
+    expect office.submit(ann, ended, "C", completed_on: "2026-12-31").status() == 201
+
+    expect office.submit(ann, cycle, "D", completed_on: "2026-12-31").text_at("code")
+      == "outside_cycle"
+    expect office.submit(ann, ended, "D", completed_on: "2027-01-01").text_at("code")
+      == "outside_cycle"
+    expect office.submit(ann, cycle, "D", completed_on: "2027-03-02").text_at("code")
+      == "not_completed"
+    expect office.submit(ann, cycle, "D", category: "selfstudy").text_at("code")
+      == "unknown_category"
+    expect office.submit(ann, cycle, "D", 0).text_at("field") == "hours"
+  })
+}
+
+test "a professional submits a course once, unless they withdraw it" {
+  with_server(() => {
+    (ann, bo, program) = (add_person("ann"), add_person("bo"), add_program())
+    (cycle, other_certificate) = (first_cycle(ann, program), first_cycle(ann, add_program("Law")))
+    id = office.submit(ann, cycle, "ETH-101").int_at("id")
+    expect office.submit(ann, cycle, "eth 101", category: "self_study").text_at("code")
+      == "duplicate_course"
+    expect office.submit(ann, other_certificate, "ETH-101").text_at("code") == "duplicate_course"
+    expect office.submit(bo, first_cycle(bo, program), "ETH-101").status() == 201
+
+    expect ann.client.delete("/submissions/{id}").status() == 204
+    expect office.submit(ann, other_certificate, "ETH-101").status() == 201
+  })
+}
+
+test "when a course is submitted three times at once, one is accepted" {
+  with_server(() => {
+    ann = add_person("ann")
+    cycle = first_cycle(ann, add_program())
+    expect tasks.map_index(3, _ => office.submit(ann, cycle, "A1").status()).sorted()
+      == [201, 409, 409]
+  })
+}
+
+test "a retry under the same key is answered as the first try was, even if a reply is lost" {
+  with_server(() => {
+    ann = add_person("ann")
+    cycle = first_cycle(ann, add_program())
+    retrying = Person { ..ann, client: ann.client.with_header("idempotency-key", "k") }
+    _ = simulate(only: [:lost_reply], () => office.submit(retrying, cycle, "A1"))
+    expect office.submit(retrying, cycle, "A1").status() == 201
+    expect admin().get("/submissions").int_at("items.size") == 1
+  })
+}
