@@ -55,6 +55,21 @@ pub Administrator is verbs.Caller<Text> {
   }
 }
 
+// An administrator isn't one, so whoever sets the rules doesn't also credit the hours.
+pub check Reviewer { staff: Staff<Text> }
+
+pub Reviewer is verbs.Caller<Text> {
+  checks = ["reviewer"]
+  fn admit(take by: Staff<Text>, _given: (), edit _tx: verbs.NoDatabase) -> Reviewer {
+    if by.role != Int(Role.reviewer) { fail error.forbidden("Only a reviewer may do that.") }
+    Reviewer { staff: by }
+  }
+}
+
+pub fn Reviewer.id(self) -> Int {
+  @staff.id.to_int() else panic("sign_in gives an account's id")
+}
+
 // ## Accounts
 
 pub type Accounts {}
@@ -143,6 +158,7 @@ pub type Submissions {}
 Submissions is tables.OfMember {
   name = "submission"
   member_column = "holder_id"
+  may_cross = ["reviewer_id"]
 }
 
 pub Submissions is row_ids.Table {
@@ -157,4 +173,10 @@ pub fn visible_submissions(user: MaybeStaff<Text>) -> sql.Rows<Submissions> {
 
 pub fn own_submissions(caller: SignedIn<Text>) -> sql.Writable<Submissions> {
   Submissions.writable(caller.owner())
+}
+
+pub fn Reviewer.submissions(self) -> sql.Writable<Submissions, sql.Everyone> {
+  // A decision names its reviewer, whose account isn't the holder's. No request chooses that id.
+  tables.any_owner_references<Submissions>()
+  Submissions.whole().for_staff(@staff)
 }

@@ -1,5 +1,6 @@
 // The tables, and the rules that the database itself keeps, whichever route or program writes.
 import server/db
+import server/db_rules
 import server/idempotency_sql
 
 pub type Migrations {}
@@ -88,5 +89,21 @@ pub Migrations is db.Schema {
         create index submission_by_holder on submission (holder_id, id)
         """,
     ),
+    db.step(
+      "add_decision",
+      """
+        alter table submission
+          add credited_hours numeric(7, 2) check (credited_hours > 0 and credited_hours <= hours),
+          add reviewer_id bigint references account,
+          add decided_at timestamptz,
+          add note text,
+          add check ((status = 'credited') = (credited_hours is not null)),
+          add check ((status = 'pending') = (reviewer_id is null)),
+          add check ((status = 'pending') = (decided_at is null));
+        create index submission_by_status on submission (status, id)
+        """,
+    ),
+    db_rules.on_update("decision_is_final", "submission", "old.status = 'pending'"),
+    db_rules.on_delete("decision_is_kept", "submission", "old.status = 'pending'"),
   ]
 }

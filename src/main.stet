@@ -14,6 +14,7 @@ import ./certificates
 import ./cycles
 import ./database
 import ./programs
+import ./reviews
 import ./submissions
 
 fn add_routes(edit router: http.Router<Text>) {
@@ -22,6 +23,7 @@ fn add_routes(edit router: http.Router<Text>) {
   certificates.add_routes(edit router)
   cycles.add_routes(edit router)
   submissions.add_routes(edit router)
+  reviews.add_routes(edit router)
   router.health("/healthz", () => true)
 }
 

@@ -2,6 +2,7 @@
 // and clock. Each such test begins on 2027-03-01.
 import json
 import keys { FakeKeys }
+import sql
 import server/db { Schema }
 import server/scenarios { Reply, TestClient, as_user }
 import server/test_db
@@ -81,4 +82,21 @@ pub fn submit(
     .put("hours", amount)
     .put("completed_on", completed_on)
   holder.client.post("/cycles/{cycle_id}/submissions", body.finish())
+}
+
+pub fn credit(reviewer: Person, id: Int, body: Str = `{}`) -> Reply {
+  reviewer.client.post("/submissions/{id}/credit", body)
+}
+
+pub fn reject(reviewer: Person, id: Int) -> Reply {
+  reviewer.client.post("/submissions/{id}/reject", `{"note":"No proof of attendance."}`)
+}
+
+// Sends a write straight to the scene's database, as another program could.
+pub fn database_refuses(write: Sql) -> Bool {
+  with db.Pool = db.new_pool(), db.Db = test_db.of_scene() {
+    db.transaction(tx => tx.execute(db.unchecked(write))) catch _ { return true }
+  }
+
+  false
 }

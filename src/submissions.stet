@@ -40,6 +40,12 @@ pub data Submission is Row {
   completed_on: Date,
   submitted_at: Moment,
   status: Status,
+
+  // These are set by the reviewer's decision.
+  credited_hours: Amount?,
+  reviewer_id: Int?,
+  decided_at: Moment?,
+  note: Text?,
 }
 
 pub Submission is Json { writes_null = true }

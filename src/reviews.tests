@@ -1,0 +1,87 @@
+import keys
+import tasks
+import server/scenarios
+import ./office { add_person, add_program, admin, database_refuses, first_cycle, with_server }
+
+with scenarios
+with Keys, keys.KeyChecks = office.test_keys()
+
+test "a reviewer credits all of a submission's hours or fewer, and never more" {
+  with_server(() => {
+    (ann, rex) = (add_person("ann"), add_person("rex", "reviewer"))
+    cycle = first_cycle(ann, add_program())
+    (whole, part) =
+      (office.submit(ann, cycle, "A").int_at("id"), office.submit(ann, cycle, "B").int_at("id"))
+    expect office.credit(rex, whole).json_at("credited_hours") == "5.00"
+
+    expect office.credit(rex, part, `{"hours":5.01}`).text_at("code") == "more_than_submitted"
+    expect office.credit(rex, part, `{"hours":3.5,"note":"Left early."}`).status() == 200
+    seen = ann.client.get("/submissions/{part}")
+    expect seen.text_at("status") == "credited" and seen.json_at("credited_hours") == "3.50"
+    expect seen.int_at("reviewer_id") == rex.id and seen.text_at("note") == "Left early."
+  })
+}
+
+test "only a reviewer decides" {
+  with_server(() => {
+    ann = add_person("ann")
+    id = office.submit(ann, first_cycle(ann, add_program()), "A").int_at("id")
+    for person in [ann, add_person("ada", "administrator")] {
+      expect office.credit(person, id).status() == 403 and office.reject(person, id).status() == 403
+    }
+  })
+}
+
+test "a decision is final, and only a rejected course may be submitted again" {
+  with_server(() => {
+    (ann, rex) = (add_person("ann"), add_person("rex", "reviewer"))
+    cycle = first_cycle(ann, add_program())
+    rejected = office.submit(ann, cycle, "A").int_at("id")
+    expect office.reject(rex, rejected).text_at("status") == "rejected"
+    credited = office.submit(ann, cycle, "A").int_at("id")
+    expect office.credit(rex, credited).status() == 200
+    expect office.submit(ann, cycle, "A").text_at("code") == "duplicate_course"
+
+    for id in [rejected, credited] {
+      expect office.credit(rex, id).text_at("code") == "already_decided"
+      expect office.reject(rex, id).text_at("code") == "already_decided"
+      expect ann.client.delete("/submissions/{id}").text_at("code") == "already_decided"
+    }
+  })
+}
+
+test "when a credit, a rejection and a withdrawal race, one wins" {
+  with_server(() => {
+    (ann, rex, roy) =
+      (add_person("ann"), add_person("rex", "reviewer"), add_person("roy", "reviewer"))
+    id = office.submit(ann, first_cycle(ann, add_program()), "A").int_at("id")
+    statuses = simulate(only: [], () => tasks.map_index(3, i => match i {
+      0 => office.credit(rex, id).status()
+      1 => office.reject(roy, id).status()
+      else => ann.client.delete("/submissions/{id}").status()
+    }))
+
+    after = admin().get("/submissions/{id}")
+    match statuses[..] {
+      [200, 409, 409] => expect after.text_at("status") == "credited"
+      [409, 200, 409] => expect after.text_at("status") == "rejected"
+      else => expect statuses == [404, 404, 204] and after.status() == 404
+    }
+  })
+}
+
+test "the database refuses to take a credit back, or to hold a course twice" {
+  with_server(() => {
+    (ann, rex) = (add_person("ann"), add_person("rex", "reviewer"))
+    cycle = first_cycle(ann, add_program())
+    _ = office.credit(rex, office.submit(ann, cycle, "A").int_at("id"))
+    _ = office.submit(ann, cycle, "B")
+
+    expect database_refuses("update submission set credited_hours = 1 where id = 1")
+    expect database_refuses("delete from submission where id = 1")
+    expect database_refuses(
+      "update submission set course_key = (select course_key from submission where id = 1) where id = 2"
+    )
+    expect not database_refuses("update submission set hours = 1 where id = 2")
+  })
+}
