@@ -15,6 +15,7 @@ import ./cycles
 import ./database
 import ./programs
 import ./reviews
+import ./standings
 import ./submissions
 
 fn add_routes(edit router: http.Router<Text>) {
@@ -24,6 +25,7 @@ fn add_routes(edit router: http.Router<Text>) {
   cycles.add_routes(edit router)
   submissions.add_routes(edit router)
   reviews.add_routes(edit router)
+  standings.add_routes(edit router)
   router.health("/healthz", () => true)
 }
 

@@ -92,6 +92,20 @@ pub fn reject(reviewer: Person, id: Int) -> Reply {
   reviewer.client.post("/submissions/{id}/reject", `{"note":"No proof of attendance."}`)
 }
 
+// Submits a course, and has it credited in full.
+pub fn earn(
+  holder: Person,
+  reviewer: Person,
+  cycle_id: Int,
+  code: Str,
+  amount: Hours,
+  category: Str = "live",
+  completed_on: Str = "2027-02-01",
+) {
+  id = submit(holder, cycle_id, code, amount, category, completed_on).int_at("id")
+  expect credit(reviewer, id).status() == 200
+}
+
 // Sends a write straight to the scene's database, as another program could.
 pub fn database_refuses(write: Sql) -> Bool {
   with db.Pool = db.new_pool(), db.Db = test_db.of_scene() {
