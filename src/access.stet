@@ -42,6 +42,10 @@ pub fn sign_in(request: http.SignInRequest, admin_token: keys.Key) -> auth.SignI
   })
 }
 
+fn account_id(caller_id: Str) -> Int {
+  caller_id.to_int() else panic("sign_in gives an account's id")
+}
+
 pub check Administrator { staff: Staff<Text> }
 
 pub Administrator is verbs.Caller<Text> {
@@ -66,8 +70,20 @@ pub Reviewer is verbs.Caller<Text> {
   }
 }
 
-pub fn Reviewer.id(self) -> Int {
-  @staff.id.to_int() else panic("sign_in gives an account's id")
+pub fn Reviewer.id(self) -> Int { account_id(@staff.id) }
+
+// A professional, who may renew their own certificates, or an administrator, who may renew any.
+pub check Renewer { pub readonly user: MaybeStaff<Text> }
+
+pub Renewer is verbs.Caller<Text> {
+  checks = ["not a reviewer"]
+  fn admit(take by: MaybeStaff<Text>, _given: (), edit _tx: verbs.NoDatabase) -> Renewer {
+    if by.staff is some(staff) and staff.role != Int(Role.administrator) {
+      fail error.forbidden("Only the holder or an administrator may renew.")
+    }
+
+    Renewer { user: by }
+  }
 }
 
 // ## Accounts
@@ -152,6 +168,12 @@ pub fn Administrator.cycles(self) -> sql.Writable<Cycles, sql.Everyone> {
 }
 
 pub fn own_cycles(caller: SignedIn<Text>) -> sql.Rows<Cycles> { Cycles.readable(caller.owner()) }
+
+// A holder's rows have the same type as an administrator's here, so one handler serves both.
+pub fn Renewer.cycles(self) -> sql.Writable<Cycles, sql.Everyone> {
+  if @user.staff is some(staff) { return Cycles.whole().for_staff(staff) }
+  Cycles.whole().shared().restrict_to("holder_id = {account_id(@user.caller.id)}")
+}
 
 pub type Submissions {}
 

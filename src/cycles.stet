@@ -6,6 +6,7 @@ import time { Date }
 import server/db { Page, Tx }
 import server/http { MaybeStaff }
 import server/row
+import server/row_ids
 import server/verbs { Verbs }
 import ./access { Cycles }
 import ./calendar
@@ -32,6 +33,13 @@ pub data Cycle is Row {
 }
 
 pub Cycle is Json { writes_null = true }
+pub Cycle is row_ids.Searchable { skip rules }
+
+pub fn Cycle.check_open(self) {
+  if @renewed_on is not none {
+    fail error.conflict("That cycle has been renewed.", code: "already_renewed")
+  }
+}
 
 data Filter is http.Query { certificate_id: Int? = none }
 

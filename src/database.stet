@@ -105,5 +105,44 @@ pub Migrations is db.Schema {
     ),
     db_rules.on_update("decision_is_final", "submission", "old.status = 'pending'"),
     db_rules.on_delete("decision_is_kept", "submission", "old.status = 'pending'"),
+    db_rules.on_insert(
+      "submission_fits_its_cycle",
+      "submission",
+      """
+        exists (select 1 from cycle where id = new.cycle_id and renewed_on is null
+          and new.completed_on between starts_on and ends_on
+          and category_caps -> new.category is not null)
+        """,
+    ),
+    db_rules.on_update(
+      "renewal_is_final",
+      "cycle",
+      "old.renewed_on is null and new.carried_in = old.carried_in",
+    ),
+
+    // This checks hours.stet's answer a second way. The difference is negative if the cycle is
+    // short, and `carried_out` can't be. `least` ignores the null of a category that has no cap.
+    db_rules.on_update(
+      "renewal_is_earned",
+      "cycle",
+      """
+        new.renewed_on is null or new.carried_out = least(
+          new.carryover_limit,
+          (select coalesce(sum(by_category.counted), 0) from (
+            select least(sum(credited_hours), (new.category_caps ->> category)::numeric) as counted
+            from submission where cycle_id = new.id and status = 'credited'
+            group by category) as by_category)
+          - greatest(new.required_hours - new.carried_in, 0))
+        """,
+    ),
+    db_rules.on_insert(
+      "carried_from_the_last_cycle",
+      "cycle",
+      """
+        new.renewed_on is null and new.carried_in = case when new.number = 1 then 0 else (
+          select earlier.carried_out from cycle earlier
+          where earlier.certificate_id = new.certificate_id and earlier.number = new.number - 1) end
+        """,
+    ),
   ]
 }

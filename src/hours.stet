@@ -40,7 +40,7 @@ pub fn CategoryHours.counted(self) -> Total {
 }
 
 // The cycle's own hours that are within their caps, worked out apart from the code.
-spec fn within_caps(ledger: Ledger) -> Int {
+pub spec fn within_caps(ledger: Ledger) -> Int {
   ledger.categories.sum(each => match each.cap {
     some(cap) => min(each.approved.units, cap.units)
     none => each.approved.units

@@ -14,6 +14,7 @@ import ./certificates
 import ./cycles
 import ./database
 import ./programs
+import ./renewals
 import ./reviews
 import ./standings
 import ./submissions
@@ -26,6 +27,7 @@ fn add_routes(edit router: http.Router<Text>) {
   submissions.add_routes(edit router)
   reviews.add_routes(edit router)
   standings.add_routes(edit router)
+  renewals.add_routes(edit router)
   router.health("/healthz", () => true)
 }
 

@@ -106,6 +106,10 @@ pub fn earn(
   expect credit(reviewer, id).status() == 200
 }
 
+pub fn renew(client: TestClient, cycle_id: Int) -> Reply {
+  client.post("/cycles/{cycle_id}/renew", "")
+}
+
 // Sends a write straight to the scene's database, as another program could.
 pub fn database_refuses(write: Sql) -> Bool {
   with db.Pool = db.new_pool(), db.Db = test_db.of_scene() {

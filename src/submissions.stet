@@ -81,9 +81,7 @@ fn check_fits(new: NewSubmission, cycle: Cycle, today: Date) {
       and cycle.starts_on <= new.completed_on <= cycle.ends_on
       and new.completed_on <= today)
 
-  if cycle.renewed_on is not none {
-    fail error.conflict("That cycle has been renewed.", code: "already_renewed")
-  }
+  cycle.check_open()
 
   if not cycle.rules.category_caps.value.has(new.category) {
     fail error.bad_request("The cycle's rules have no such category.", code: "unknown_category")

@@ -1,0 +1,87 @@
+// A renewal closes a cycle, and opens the next with the hours that carry over.
+import error
+import json { Json }
+import time { Date }
+import server/db { Tx }
+import server/http { Created }
+import server/row
+import server/verbs { Verbs }
+import ./access { Renewer }
+import ./calendar
+import ./cycles { Cycle, Opening }
+import ./hours { Amount }
+import ./programs { Program }
+import ./standings { Progress }
+
+pub fn add_routes(edit router: http.Router<Text>) {
+  // This names the cycle and not the certificate, so a request that's sent twice can't renew twice.
+  router.change("POST /cycles/:id/renew", renew)
+}
+
+// Returns the hours that carry over, or fails if the cycle can't be renewed today.
+fn approve(cycle: Cycle, progress: Progress, today: Date) -> Amount {
+  spec ledger = progress.ledger
+  claim succeeds
+    == (cycle.renewed_on is none
+      and cycle.starts_on <= today
+      and progress.pending == 0
+      and hours.within_caps(ledger) + ledger.carried_in.units >= ledger.required.units)
+  claim if succeeds { result == ledger.standing().carryover }
+  claim if succeeds {
+    result.units <= hours.within_caps(ledger) and result <= ledger.carryover_limit
+  }
+
+  cycle.check_open()
+
+  // Otherwise someone who renewed early could renew again at once, on carried hours alone.
+  if today < cycle.starts_on {
+    fail error.conflict("That cycle hasn't begun.", code: "not_begun")
+  }
+
+  // Their hours would be stranded in a closed cycle.
+  if progress.pending != 0 {
+    fail error.conflict("Some submissions are waiting for review.", code: "review_pending")
+  }
+
+  standing = progress.ledger.standing()
+  if standing.short_by > 0 {
+    fail error.conflict("The cycle is {standing.short_by} hours short.", code: "hours_short")
+  }
+
+  standing.carryover
+}
+
+data Renewal is Json { renewed: Cycle, next: Cycle }
+
+fn renew(renewer: Renewer, edit tx: Tx, id: Int) -> Created<Renewal> {
+  claim before cycles.open(_, _, _, opening) {
+    any approve(_, _, _) returned carried { opening.carried_in == carried }
+  }
+
+  rows = renewer.cycles()
+  cycle = error.found(tx.find<Cycle>(rows, id))
+  today = calendar.today()
+  progress = standings.progress(edit tx, access.visible_submissions(renewer.user), cycle)
+  carryover = approve(cycle, progress, today)
+
+  renewed = row.required(tx.execute_one<Cycle>("""
+    update {rows} set renewed_on = {today}, carried_out = {carryover} where id = {id} returning *
+    """))
+
+  program = row.required(tx.one<Program>("""
+    select program.* from {access.programs()}
+    join {access.visible_certificates(renewer.user)} on certificate.program_id = program.id
+    where certificate.id = {cycle.certificate_id}
+    """))
+
+  next = cycles.open(edit tx, rows, program, Opening {
+    certificate_id: cycle.certificate_id,
+    holder_id: cycle.holder_id,
+    number: cycle.number + 1,
+    starts_on: cycle.ends_on.plus_days(1)
+      else panic("a cycle that has begun ends before the year 9999 does"),
+    carried_in: carryover,
+  })
+
+  Created(Renewal { renewed, next })
+}
