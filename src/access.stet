@@ -104,7 +104,7 @@ pub fn own_account(caller: SignedIn<Text>) -> sql.Rows<Accounts> {
   Accounts.readable(caller.owner())
 }
 
-pub fn accounts(staff: Staff<Text>) -> sql.Rows<Accounts> {
+pub fn all_accounts(staff: Staff<Text>) -> sql.Rows<Accounts> {
   Accounts.whole().for_staff(staff).read_only()
 }
 
@@ -142,8 +142,12 @@ pub Certificates is row_ids.Table {
   fn column() -> row_ids.Column { Certificates.whole().ids_in("id") }
 }
 
+pub fn all_certificates(staff: Staff<Text>) -> sql.Rows<Certificates> {
+  Certificates.whole().for_staff(staff).read_only()
+}
+
 pub fn visible_certificates(user: MaybeStaff<Text>) -> sql.Rows<Certificates> {
-  if user.staff is some(staff) { return Certificates.whole().for_staff(staff).read_only() }
+  if user.staff is some(staff) { return all_certificates(staff) }
   Certificates.readable(user.caller.owner())
 }
 
@@ -158,8 +162,12 @@ Cycles is tables.OfMember {
   member_column = "holder_id"
 }
 
+pub fn all_cycles(staff: Staff<Text>) -> sql.Rows<Cycles> {
+  Cycles.whole().for_staff(staff).read_only()
+}
+
 pub fn visible_cycles(user: MaybeStaff<Text>) -> sql.Rows<Cycles> {
-  if user.staff is some(staff) { return Cycles.whole().for_staff(staff).read_only() }
+  if user.staff is some(staff) { return all_cycles(staff) }
   Cycles.readable(user.caller.owner())
 }
 
@@ -188,8 +196,12 @@ pub Submissions is row_ids.Table {
   fn column() -> row_ids.Column { Submissions.whole().ids_in("id") }
 }
 
+pub fn all_submissions(staff: Staff<Text>) -> sql.Rows<Submissions> {
+  Submissions.whole().for_staff(staff).read_only()
+}
+
 pub fn visible_submissions(user: MaybeStaff<Text>) -> sql.Rows<Submissions> {
-  if user.staff is some(staff) { return Submissions.whole().for_staff(staff).read_only() }
+  if user.staff is some(staff) { return all_submissions(staff) }
   Submissions.readable(user.caller.owner())
 }
 

@@ -28,7 +28,7 @@ fn show_me(caller: SignedIn<Text>) -> Account {
 }
 
 fn list_accounts(staff: Staff<Text>, paging: Paging) -> Page<Account> {
-  db.page<Account>(access.accounts(staff), "id", paging.page())
+  db.page<Account>(access.all_accounts(staff), "id", paging.page())
 }
 
 data NewAccount is Json { name: Name, role: Role }

@@ -144,5 +144,9 @@ pub Migrations is db.Schema {
           where earlier.certificate_id = new.certificate_id and earlier.number = new.number - 1) end
         """,
     ),
+    db.step(
+      "index_deadlines",
+      "create index open_cycle_by_deadline on cycle (ends_on, id) where renewed_on is null",
+    ),
   ]
 }

@@ -16,6 +16,7 @@ import ./database
 import ./programs
 import ./renewals
 import ./reviews
+import ./shortfalls
 import ./standings
 import ./submissions
 
@@ -28,6 +29,7 @@ fn add_routes(edit router: http.Router<Text>) {
   reviews.add_routes(edit router)
   standings.add_routes(edit router)
   renewals.add_routes(edit router)
+  shortfalls.add_routes(edit router)
   router.health("/healthz", () => true)
 }
 

@@ -1,0 +1,53 @@
+import keys
+import server/scenarios { Reply }
+import ./office { add_person, add_program, admin, earn, first_cycle, with_server }
+
+with scenarios
+with Keys, keys.KeyChecks = office.test_keys()
+
+fn column(reply: Reply, field: Str) -> Text {
+  List.filled_by(reply.int_at("items.size"), i => reply.json_at("items.{i}.{field}")).join(" ")
+}
+
+test "staff see who is short, and by how much, after caps and carried hours" {
+  with_server(() => {
+    (rex, program) = (add_person("rex", "reviewer"), add_program())
+    (ann, bo, cy, di) = (add_person("ann"), add_person("bo"), add_person("cy"), add_person("di"))
+
+    capped = first_cycle(ann, program, "2026-04-01")
+    earn(ann, rex, capped, "A", 40, "self_study")
+    _ = office.submit(ann, capped, "B", 25)
+
+    earn(bo, rex, first_cycle(bo, program, "2026-04-01"), "A", 30)
+
+    // Each carries 10 hours in, and only Di earns the other 20.
+    for (holder, earned) in [(cy, Hours.units(1999)), (di, Hours.units(2000))] {
+      earlier = first_cycle(holder, program, "2025-04-01")
+      earn(holder, rex, earlier, "A", 40, completed_on: "2025-06-01")
+      earn(holder, rex, office.renew(holder.client, earlier).int_at("next.id"), "B", earned)
+    }
+
+    report = rex.client.get("/shortfalls?include_overdue=true")
+    expect column(report, "holder_name") == `"ann" "cy"`
+    expect column(report, "short_by") == "22.00 0.01" and column(report, "pending") == "25.00 0.00"
+    expect ann.client.get("/shortfalls").status() == 403
+  })
+}
+
+test "the window includes both its ends, and the nearest deadline comes first" {
+  with_server(() => {
+    (ann, program) = (add_person("ann"), add_program())
+    for starts_on in ["2026-06-01", "2026-05-31", "2026-03-01", "2026-03-02", "2026-03-03"] {
+      _ = first_cycle(ann, program, starts_on)
+    }
+
+    expect column(admin().get("/shortfalls"), "days_left") == "0 1 90"
+    expect column(admin().get("/shortfalls?within_days=91"), "days_left") == "0 1 90 91"
+    expect column(admin().get("/shortfalls?within_days=0&include_overdue=true"), "days_left")
+      == "-1 0"
+    expect admin().get("/shortfalls?within_days=-1").status() == 400
+
+    next = admin().get("/shortfalls?limit=2").text_at("next")
+    expect column(admin().get("/shortfalls?limit=2&after={next}"), "days_left") == "90"
+  })
+}
