@@ -209,6 +209,8 @@ pub fn own_submissions(caller: SignedIn<Text>) -> sql.Writable<Submissions> {
   Submissions.writable(caller.owner())
 }
 
+pub fn Administrator.submissions(self) -> sql.Rows<Submissions> { all_submissions(@staff) }
+
 pub fn Reviewer.submissions(self) -> sql.Writable<Submissions, sql.Everyone> {
   // A decision names its reviewer, whose account isn't the holder's. No request chooses that id.
   tables.any_owner_references<Submissions>()

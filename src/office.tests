@@ -46,11 +46,15 @@ pub fn add_program(name: Str = "Nursing", with_rules: Str = rules()) -> Int {
   admin().post("/programs", body.finish()).int_at("id")
 }
 
-pub fn change_program(client: TestClient, id: Int, new_rules: Str) -> Reply {
-  client.put(
-    "/programs/{id}",
-    json.object().put("cycle_months", 12).raw("rules", new_rules).finish(),
-  )
+pub fn change_program(
+  client: TestClient,
+  id: Int,
+  new_rules: Str,
+  applies_now: Bool = false,
+) -> Reply {
+  var body = json.object().put("cycle_months", 12).raw("rules", new_rules)
+  if applies_now { body = body.put("apply_to_current_cycles", true) }
+  client.put("/programs/{id}", body.finish())
 }
 
 pub fn issue(holder: Person, program_id: Int, number: Str, starts_on: Str = "2027-01-01") -> Reply {

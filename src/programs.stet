@@ -7,6 +7,7 @@ import server/http { Created, SignedIn }
 import server/row_ids { Id }
 import server/verbs { Verbs }
 import ./access { Administrator, Programs }
+import ./calendar
 import ./hours { Amount }
 import ./inputs { Name, Paging }
 
@@ -65,13 +66,51 @@ fn add_program(admin: Administrator, edit tx: Tx, new: NewProgram) -> Created<Pr
   )
 }
 
-data ProgramChange is Json { cycle_months: CycleMonths, rules: Rules }
+// New rules are for the cycles that open later, unless the administrator asks for more.
+data ProgramChange is Json {
+  cycle_months: CycleMonths,
+  rules: Rules,
+  apply_to_current_cycles: Bool = false,
+}
 
 fn change_program(admin: Administrator, edit tx: Tx, id: Int, change: ProgramChange) -> Program {
-  error.found(tx.execute_one<Program>("""
+  rules = change.rules
+  program = error.found(tx.execute_one<Program>("""
     update {admin.programs()}
-    set cycle_months = {change.cycle_months}, required_hours = {change.rules.required_hours},
-      carryover_limit = {change.rules.carryover_limit}, category_caps = {change.rules.category_caps}
+    set cycle_months = {change.cycle_months}, required_hours = {rules.required_hours},
+      carryover_limit = {rules.carryover_limit}, category_caps = {rules.category_caps}
     where id = {id} returning *
     """))
+
+  if change.apply_to_current_cycles { apply_to_current_cycles(admin, edit tx, id, rules) }
+  program
+}
+
+// A cycle whose deadline has passed is left alone, since its holder can take no more courses for
+// it.
+fn apply_to_current_cycles(admin: Administrator, edit tx: Tx, program_id: Int, rules: Rules) {
+  current = admin.cycles().where("""
+    renewed_on is null and ends_on >= {calendar.today()}
+    and certificate_id in (
+      select certificate.id from {admin.certificates()} where certificate.program_id = {program_id})
+    """)
+
+  stranded = tx.one<Int>("""
+    select submission.id from {admin.submissions()} join {current} on cycle.id = submission.cycle_id
+    where status <> 'rejected' and category <> all({rules.category_caps.value.keys()}::text[])
+    limit 1
+    """)
+
+  if stranded is some(id) {
+    fail error.conflict(
+      "Submission {id} is in a category that the new rules leave out.",
+      code: "category_in_use",
+    )
+  }
+
+  tx.execute("""
+    update {current}
+    set required_hours = {rules.required_hours}, carryover_limit = {rules.carryover_limit},
+      category_caps = {rules.category_caps}
+    """)
 }

@@ -1,6 +1,7 @@
 import keys
+import tasks
 import server/scenarios
-import ./office { add_person, admin, rules, with_server }
+import ./office { add_person, admin, first_cycle, rules, with_server }
 
 with scenarios
 with Keys, keys.KeyChecks = office.test_keys()
@@ -41,5 +42,43 @@ test "rules that make no sense are refused" {
     ] {
       expect admin().post("/programs", nursing.replace(good, bad)).status() == 400
     }
+  })
+}
+
+test "new rules can be applied to a program's current cycles, but not to ended or renewed ones" {
+  with_server(() => {
+    (ann, rex, program) = (add_person("ann"), add_person("rex", "reviewer"), office.add_program())
+    (due_today, ended) =
+      (first_cycle(ann, program, "2026-03-02"), first_cycle(ann, program, "2026-03-01"))
+    elsewhere = first_cycle(ann, office.add_program("Law"))
+    renewed = first_cycle(ann, program)
+    office.earn(ann, rex, renewed, "A", 30)
+    next = office.renew(ann.client, renewed).int_at("next.id")
+
+    new_rules = rules(required: 40, carryover_limit: 1, self_study_cap: 2)
+    changed = office.change_program(admin(), program, new_rules, applies_now: true)
+    for cycle in [due_today, next] {
+      expect ann.client.get("/cycles/{cycle}").json_at("rules") == changed.json_at("rules")
+    }
+
+    for cycle in [ended, elsewhere, renewed] {
+      expect ann.client.get("/cycles/{cycle}").json_at("rules.required_hours") == "30.00"
+    }
+  })
+}
+
+test "a category isn't taken from a cycle that has a submission in it, even in a race" {
+  with_server(() => {
+    (ann, program) = (add_person("ann"), office.add_program())
+    cycle = first_cycle(ann, program)
+    without_live = rules().replace(`"live":null,`, "")
+    statuses = simulate(only: [], () => tasks.map_index(2, i => match i {
+      0 => office.submit(ann, cycle, "A", category: "live").status()
+      else => office.change_program(admin(), program, without_live, applies_now: true).status()
+    }))
+
+    expect statuses == [201, 409] or statuses == [400, 200]
+    expect ann.client.get("/programs/{program}").contains("live") == (statuses[0] == 201)
+    expect ann.client.get("/cycles/{cycle}/standing").status() == 200
   })
 }
