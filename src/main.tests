@@ -1,0 +1,69 @@
+// Tests of the whole server, which find each route by themselves.
+import keys
+import server/access_test { Customer }
+import server/request_search
+import server/scenarios
+import server/test_db
+import ./office { add_person, add_program, admin, first_cycle, rules, with_server }
+
+with scenarios
+with Keys, keys.KeyChecks = office.test_keys()
+
+fn set_up_professional(name: Str) -> Customer {
+  (holder, reviewer) = (add_person(name), add_person("reviewer", "reviewer"))
+  program = add_program("Program {holder.id}", rules(required: 5))
+  _ = office.change_program(admin(), program, rules(required: 4), applies_now: true)
+
+  renewed = first_cycle(holder, program, "2026-01-01")
+  office.earn(holder, reviewer, renewed, "{name} 1", 6, completed_on: "2026-06-01")
+  current = office.renew(holder.client, renewed).int_at("next.id")
+  _ = office.reject(reviewer, office.submit(holder, current, "{name} 2").int_at("id"))
+  _ = office.submit(holder, current, "{name} 3")
+  _ = holder.client.delete("/submissions/{office.submit(holder, current, "{name} 4").int_at("id")}")
+
+  ready = first_cycle(holder, program, "2026-04-01")
+  office.earn(holder, reviewer, ready, "{name} 5", 4)
+
+  for path in ["/certificates", "/cycles", "/submissions"] {
+    _ = holder.client.get("{path}?after={holder.client.get("{path}?limit=1").text_at("next")}")
+  }
+
+  Customer {
+    people: [holder.client],
+    staff: [admin(), reviewer.client],
+    staff_only: [
+      "/accounts/*",
+      "POST PUT /programs/*",
+      "POST /certificates",
+      "/submissions/:id/credit",
+      "/submissions/:id/reject",
+      "/shortfalls",
+    ],
+    never_changes: [
+      ([holder.client, reviewer.client], "select program::text from program"),
+      ([holder.client, reviewer.client], "select account::text from account"),
+      (
+        [holder.client, admin()],
+        "select submission::text from submission where status <> 'pending'",
+      ),
+      ([reviewer.client], "select cycle::text from cycle"),
+    ],
+  }
+}
+
+test "each route keeps professionals apart, and each role to its own work" {
+  set_time_limit(5m)
+  access_test.run(
+    with_server,
+    set_up_professional,
+    [:shared("GET /programs/*")],
+    read_rows: test_db.rows,
+  )
+}
+
+test "no run of requests breaks one of the database's rules, or gets a 500" (
+  seed: request_search.Seed,
+) {
+  set_time_limit(5m)
+  request_search.run(with_server, seed, set_up_professional)
+}
