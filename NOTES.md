@@ -19,3 +19,26 @@
    an administrator sets the rules.
 6. Once my hours are credited or my certificate is renewed, that isn't taken back.
 7. If I'm near a deadline and short, staff see me on their list, with the right number of hours.
+
+## Other rules
+- Days are in UTC. A cycle includes its first and last days, and a certificate shows as expired from
+  the day after its open cycle's deadline.
+- The next cycle begins the day after the last one's deadline, whenever the renewal is made.
+- A cycle whose anniversary doesn't exist, such as February 29, runs to the end of that month.
+- Nothing renews by itself. After a deadline, the holder can still submit courses that were completed
+  in the cycle, and renew if they're enough. The next cycle takes no submissions until then.
+- A course is its provider and code, ignoring case, spaces and separators such as hyphens and dots,
+  unless those are between digits. A rejected or withdrawn course may be submitted again.
+- A course that's partly credited, or is over a cap, is used up. Its other hours can't be resubmitted.
+- Carried hours have no category, so they use up none of the next cycle's caps.
+- A cycle keeps the rules that it opened under, including the limit on what it carries out. With
+  `apply_to_current_cycles`, new rules also reach the open cycles whose deadline hasn't passed, and
+  may change how many of their credited hours count. Their dates and carried hours stay the same.
+  It's refused if it would drop a category that one of them has pending or credited hours in.
+- The shortfall list has each certificate's open cycle, nearest deadline first. Pending hours don't
+  reduce a shortfall. Someone who has enough hours but hasn't renewed isn't listed.
+- An account has one role, which doesn't change. Only a professional can hold a certificate.
+- The first administrator signs in only by ADMIN_TOKEN, which has at least 16 bytes.
+- Hours have two decimal places, and each amount is at most 10,000. A cycle lasts up to 1,200 months
+  and has up to 1,000 submissions. A program has up to 100 categories, each named with up to 40
+  lower-case letters, digits and underscores. Other names have up to 200 characters, and notes 2,000.

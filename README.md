@@ -1,4 +1,105 @@
 # Continuing Education Renewal Office
 
-An HTTP service on Postgres, where reviewers credit professionals' course hours toward the renewal
-of their certificates.
+An HTTP service on Postgres. Professionals submit course hours, reviewers credit or reject them, and
+a certificate renews when its cycle has enough. Administrators set each program's required hours,
+category caps and carryover limit. Staff can list who is near a deadline and still short.
+
+## How hours are counted
+1. **Caps come first.** Credited hours above a category's cap count toward nothing.
+2. **Carried hours are spent before new ones,** since they're about to expire. Any that the cycle
+   doesn't need are lost when it's renewed.
+3. **New hours that are left over carry into the next cycle,** up to the limit.
+
+Say that 30 hours are required, self-study is capped at 8, and 10 may carry over. You carry 5 in,
+and are credited 20 live hours and 12 of self-study. 28 of those count. The 5 carried hours and 25
+new ones meet the requirement, and the other 3 carry over.
+
+## Running it
+It needs Postgres 14 or later. `stet build` writes tmp/main to try, and `stet release` writes a
+release to out/.
+
+    export ADMIN_TOKEN=$(openssl rand -hex 16)    # the first administrator's token
+    kit/bin/with-database tmp/main &              # serves 127.0.0.1:8080
+
+That starts a development database. In production, set DATABASE_URL and run the program itself,
+which makes its own tables. HOST and PORT say where it listens, and HOSTS lists its public names.
+Several copies can share a database.
+
+On a new database, this takes a certificate from issue to renewal:
+
+    as() { token=$1 path=$2; shift 2; curl -s "127.0.0.1:8080$path" -H "Authorization: Bearer $token" "$@"; echo; }
+    today=$(date -u +%F)
+
+    as $ADMIN_TOKEN /accounts --json '{"name": "Ann", "role": "professional"}'
+    as $ADMIN_TOKEN /accounts --json '{"name": "Rex", "role": "reviewer"}'
+    ann=$(as $ADMIN_TOKEN /accounts/2/token -X POST | cut -d'"' -f4)
+    rex=$(as $ADMIN_TOKEN /accounts/3/token -X POST | cut -d'"' -f4)
+    as $ADMIN_TOKEN /programs --json '{"name": "Nursing", "cycle_months": 24, "rules":
+      {"required_hours": 30, "carryover_limit": 10, "category_caps": {"live": null, "self_study": 8}}}'
+    as $ADMIN_TOKEN /certificates --json '{"number": "RN-1", "holder_id": 2, "program_id": 1, "starts_on": "'$today'"}'
+
+    as $ann /cycles/1/submissions --json '{"provider": "Acme", "course_code": "ETH-101",
+      "category": "live", "hours": 34.5, "completed_on": "'$today'"}'
+    as $rex '/shortfalls?within_days=750'       # Ann is short by 30, with 34.5 pending
+    as $rex /submissions/1/credit --json '{}'
+    as $ann /cycles/1/standing
+    as $ann /cycles/1/renew -X POST             # the next cycle has 4.5 carried in
+
+## Routes
+Send `Authorization: Bearer TOKEN`. Staff are reviewers and administrators. They see everyone's
+records, while a professional gets 404 for anyone else's. A field with `?` is optional.
+
+| Route | Who | Input |
+|-|-|-|
+| `GET /me` | Everyone | |
+| `GET /accounts` | Staff | |
+| `POST /accounts` | Administrator | `name`, `role`: `professional`, `reviewer` or `administrator` |
+| `POST` or `DELETE /accounts/:id/token` | Administrator | Replaces or revokes the token, which is shown once |
+| `GET /programs`, `/programs/:id` | Everyone | |
+| `POST /programs` | Administrator | `name`, `cycle_months`, `rules` |
+| `PUT /programs/:id` | Administrator | `cycle_months`, `rules`, `apply_to_current_cycles?` |
+| `POST /certificates` | Administrator | `number`, `holder_id`, `program_id`, `starts_on` |
+| `GET /certificates`, `/certificates/:id` | Holder, staff | `holder_id?` |
+| `GET /cycles`, `/cycles/:id` | Holder, staff | `certificate_id?` |
+| `GET /cycles/:id/standing` | Holder, staff | |
+| `POST /cycles/:id/submissions` | Holder | `provider`, `course_code`, `category`, `hours`, `completed_on` |
+| `GET /submissions`, `/submissions/:id` | Holder, staff | `cycle_id?`, `status?`: `pending`, `credited` or `rejected` |
+| `DELETE /submissions/:id` | Holder | Withdraws one that's pending |
+| `POST /submissions/:id/credit` | Reviewer | `hours?`, if fewer than were submitted, and `note?` |
+| `POST /submissions/:id/reject` | Reviewer | `note` |
+| `POST /cycles/:id/renew` | Holder, administrator | |
+| `GET /shortfalls` | Staff | `within_days?` (90), `include_overdue?` (false) |
+| `GET /healthz` | No token needed | |
+
+`rules.category_caps` lists every category that's accepted, with null for one that has no cap. A
+list's reply has up to `limit` (100) `items`, and a `next` to pass as `after` if there are more. An
+error has an `error` message, and often a `code` or a `field`. A write that's repeated with the same
+`Idempotency-Key` header is done once, except that each request for a token makes a new one.
+NOTES.md has the smaller rules, and src/database.stet has the tables.
+
+## What's proved, checked and tested
+**Proved,** given a cycle's rules, its carried hours, and its credited and pending totals:
+- A category counts for its credited hours or its cap, whichever is less. The shortfall and the
+  carryover are worked out from those capped hours, as described above.
+- The carryover is never more than the limit, or than the cycle's own capped hours, so carried hours
+  can't roll on. No hour both meets the requirement and carries over.
+- A renewal is approved exactly when capped and carried hours meet the requirement, nothing is
+  pending, and the cycle has begun and is still open. The next cycle is opened with the approved
+  carryover.
+
+It's also proved that the check of a submission passes exactly when its cycle is open and has its
+category, and it was completed within the cycle's dates and no later than today. Loading those rules
+and totals from the database, and saving and showing the answers, are only tested.
+
+**Checked by the database at every commit:**
+- A renewal has enough hours and the right carryover, worked out again from the submissions. A new
+  cycle's carried hours are those that the last one carried out.
+- A professional has at most one pending or credited submission for each course key.
+- A decided submission can't be changed or deleted, and a renewed cycle can't be changed.
+
+**Only tested:** who may see and do what; that two spellings of a course get one key; a cycle's
+dates; who is on the shortfall list; changes of rules; and races, crashes and retries. Generated
+histories are compared with a plain model, and a script races two real servers.
+
+**Left to reviewers:** that a course was really taken, is in the category that's claimed, and isn't
+an earlier one under another name.
