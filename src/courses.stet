@@ -2,8 +2,10 @@
 import sha256
 import unicode
 
-// Returns a key that's the same for one provider's course, however it's typed. Keys are stored, so
-// a change to how they're made needs a migration.
+// Each stored key has the version that made it. Raise this with any change to how keys are made.
+pub const key_version = 1
+
+// Returns a key that's the same for one provider's course, however it's typed.
 pub fn key(provider: Str, code: Str) -> List<u8> {
   // Neither part has a space left in it, so no two pairs join into the same text.
   copy sha256.sha256("{plain_spelling(provider)} {plain_spelling(code)}")[..]

@@ -148,5 +148,7 @@ pub Migrations is db.Schema {
       "index_deadlines",
       "create index open_cycle_by_deadline on cycle (ends_on, id) where renewed_on is null",
     ),
+    // The default is for the rows that are already stored, and for a build that's still serving.
+    db.step("add_key_version", "alter table submission add key_version integer not null default 1"),
   ]
 }

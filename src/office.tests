@@ -4,6 +4,7 @@ import json
 import keys { FakeKeys }
 import sql
 import server/db { Schema }
+import server/row
 import server/scenarios { Reply, TestClient, as_user }
 import server/test_db
 import ./database
@@ -112,6 +113,18 @@ pub fn earn(
 
 pub fn renew(client: TestClient, cycle_id: Int) -> Reply {
   client.post("/cycles/{cycle_id}/renew", "")
+}
+
+// Stores a pending submission whose key an older version made, and returns its id.
+pub fn store_with_older_key(cycle_id: Int, code: Str) -> Int {
+  with db.Pool = db.new_pool(), db.Db = test_db.of_scene() {
+    row.required(db.execute_one<Int>("""
+      insert into submission (cycle_id, holder_id, provider, course_code, course_key, key_version,
+        category, hours, completed_on)
+      select id, holder_id, 'Acme', {code}, convert_to({code}, 'utf8'), 0, 'live', 5, starts_on
+      from cycle where id = {cycle_id} returning id
+      """))
+  }
 }
 
 // Sends a write straight to the scene's database, as another program could.

@@ -6,6 +6,7 @@ import server/http
 import server/row
 import server/verbs { Verbs }
 import ./access { Reviewer }
+import ./courses
 import ./hours { Amount }
 import ./submissions { CourseHours, Status, Submission }
 
@@ -21,13 +22,25 @@ data Credit is Json { hours: CourseHours? = none, note: Note? = none }
 data Rejection is Json { note: Note }
 
 fn credit(reviewer: Reviewer, edit tx: Tx, id: Int, given: Credit) -> Submission {
-  submitted = find_pending(edit tx, reviewer, id).hours
-  credited = given.hours else submitted
-  if credited > submitted {
+  submission = find_pending(edit tx, reviewer, id)
+  credited = given.hours else submission.hours
+  if credited > submission.hours {
     fail error.bad_request("That's more hours than were submitted.", code: "more_than_submitted")
   }
 
+  refuse_if_already_credited(edit tx, reviewer, submission)
   decide(edit tx, reviewer, id, :credited, credited, given.note)
+}
+
+// An older version of the key may have let a second spelling of a course be submitted.
+fn refuse_if_already_credited(edit tx: Tx, reviewer: Reviewer, submission: Submission) {
+  credited = reviewer.submissions()
+    .read_only()
+    .where("holder_id = {submission.holder_id} and status = 'credited'")
+  course_key = courses.key(submission.provider, submission.course_code)
+  if submissions.has_course(edit tx, credited, course_key) {
+    fail error.conflict("That course is already credited.", code: "duplicate_course")
+  }
 }
 
 fn reject(reviewer: Reviewer, edit tx: Tx, id: Int, given: Rejection) -> Submission {

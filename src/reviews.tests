@@ -70,6 +70,22 @@ test "when a credit, a rejection and a withdrawal race, one wins" {
   })
 }
 
+test "of two spellings that an older key let in, one is credited, even in a race" {
+  with_server(() => {
+    (ann, bo, rex) = (add_person("ann"), add_person("bo"), add_person("rex", "reviewer"))
+    program = add_program()
+    office.earn(bo, rex, first_cycle(bo, program), "ETH-101", 5)
+    cycle = first_cycle(ann, program)
+    ids = ["ETH-101", "eth 101"].map(code => office.store_with_older_key(cycle, code))
+
+    replies = simulate(only: [], () => tasks.map_index(2, i => office.credit(rex, ids[i])))
+    expect replies.map(reply => reply.status()).sorted() == [200, 409]
+    refused = if replies[0].status() == 409 { 0 } else { 1 }
+    expect replies[refused].text_at("code") == "duplicate_course"
+    expect office.reject(rex, ids[refused]).status() == 200
+  })
+}
+
 test "the database refuses to take a credit back, or to hold a course twice" {
   with_server(() => {
     (ann, rex) = (add_person("ann"), add_person("rex", "reviewer"))

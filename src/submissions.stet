@@ -110,18 +110,42 @@ fn submit(caller: SignedIn<Text>, edit tx: Tx, id: Int, new: NewSubmission) -> C
   }
 
   course_key = courses.key(new.provider, new.course_code)
+  if has_course(edit tx, own.read_only().where("status <> 'rejected'"), course_key) {
+    fail duplicate_course()
+  }
+
+  // The conflict is with a request that's submitting the same course at this moment.
   Created(
     tx.execute_one<Submission>("""
-      insert into {own} (cycle_id, provider, course_code, course_key, category, hours, completed_on)
-      values ({id}, {new.provider}, {new.course_code}, {course_key}, {new.category}, {new.hours},
-        {new.completed_on})
+      insert into {own} (cycle_id, provider, course_code, course_key, key_version, category, hours,
+        completed_on)
+      values ({id}, {new.provider}, {new.course_code}, {course_key}, {courses.key_version},
+        {new.category}, {new.hours}, {new.completed_on})
       on conflict (holder_id, course_key) where status <> 'rejected' do nothing returning *
       """)
-      else fail error.conflict(
-        "That course is already credited, or waiting for review.",
-        code: "duplicate_course",
-      )
+      else fail duplicate_course()
   )
+}
+
+fn duplicate_course() -> error.Error {
+  error.conflict(
+    "That course is already credited, or waiting for review.",
+    code: "duplicate_course",
+  )
+}
+
+data Spelling is Row { provider: Text, course_code: Text }
+
+// Returns true if one of the submissions is for the course that has this key. A key that another
+// version made is worked out again. It isn't replaced, since a decided submission can't be changed,
+// and two that are already stored may now have the same one.
+pub fn has_course(edit tx: Tx, among: sql.Rows<Submissions>, course_key: List<u8>) -> Bool {
+  candidates = tx.all<Spelling>("""
+    select provider, course_code from {among}
+    where course_key = {course_key} or key_version <> {courses.key_version}
+    """)
+
+  candidates.any(stored => courses.key(stored.provider, stored.course_code) == course_key)
 }
 
 fn withdraw(caller: SignedIn<Text>, edit tx: Tx, id: Int) {

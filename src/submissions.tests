@@ -59,6 +59,21 @@ test "a professional submits a course once, unless they withdraw it" {
   })
 }
 
+test "a course that's stored under an older key is still its holder's, until it's rejected" {
+  with_server(() => {
+    (ann, bo, rex) = (add_person("ann"), add_person("bo"), add_person("rex", "reviewer"))
+    program = add_program()
+    cycle = first_cycle(ann, program)
+    stored = office.store_with_older_key(cycle, "ETH-101")
+    expect office.submit(ann, cycle, "eth 101").text_at("code") == "duplicate_course"
+    expect office.submit(ann, cycle, "ETH-102").status() == 201
+    expect office.submit(bo, first_cycle(bo, program), "ETH-101").status() == 201
+
+    expect office.reject(rex, stored).status() == 200
+    expect office.submit(ann, cycle, "eth 101").status() == 201
+  })
+}
+
 test "when a course is submitted three times at once, one is accepted" {
   with_server(() => {
     ann = add_person("ann")
