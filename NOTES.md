@@ -27,8 +27,12 @@
 - A cycle whose anniversary doesn't exist, such as February 29, runs to the end of that month.
 - Nothing renews by itself. After a deadline, the holder can still submit courses that were completed
   in the cycle, and renew if they're enough. The next cycle takes no submissions until then.
-- A course is its provider and code, ignoring case, spaces and separators such as hyphens and dots,
-  unless those are between digits. A rejected or withdrawn course may be submitted again.
+- A course is its provider and code, ignoring case, accents and invisible characters. Spaces,
+  punctuation and symbols are ignored too, apart from `# $ % & * + < = > @`, though they keep two
+  digits apart. A Greek or Cyrillic letter whose capital looks Latin counts as that Latin letter,
+  and digits are the same in every script. A rejected or withdrawn course may be submitted again.
+- If two spellings of a course were submitted before they counted as one, only one can be credited.
+  If both were already credited, both stay.
 - A course that's partly credited, or is over a cap, is used up. Its other hours can't be resubmitted.
 - Carried hours have no category, so they use up none of the next cycle's caps.
 - A cycle keeps the rules that it opened under, including the limit on what it carries out. With

@@ -3,7 +3,7 @@ import sha256
 import unicode
 
 // Each stored key has the version that made it. Raise this with any change to how keys are made.
-pub const key_version = 1
+pub const key_version = 2
 
 // Returns a key that's the same for one provider's course, however it's typed.
 pub fn key(provider: Str, code: Str) -> List<u8> {
@@ -11,27 +11,65 @@ pub fn key(provider: Str, code: Str) -> List<u8> {
   copy sha256.sha256("{plain_spelling(provider)} {plain_spelling(code)}")[..]
 }
 
-// Leaves out case, invisible characters and separators. A separator between two digits still
-// counts, since 1.11 and 11.1 are different courses.
+// Leaves out case, accents, invisible characters and separators. A separator between two digits
+// still counts, since 1.11 and 11.1 are different courses.
 fn plain_spelling(typed: Str) -> Text {
   var plain = "", is_after_digit = false, is_after_separator = false
-  for c in unicode.name_key(unicode.nfkc(typed)).chars {
-    if unicode.is_default_ignorable(c) { continue }
-    if is_separator(c) {
+  for folded in unicode.nfkd(unicode.name_key(unicode.nfkc(typed))).chars {
+    if unicode.is_default_ignorable(folded) or is_accent(folded) { continue }
+    c = ascii_twin(folded)
+    if not is_significant(c) {
       is_after_separator = true
       continue
     }
 
-    if is_after_digit and is_after_separator and unicode.is_digit(c) { plain.push('-') }
+    if is_after_digit and is_after_separator and c.is_digit() { plain.push('-') }
     plain.push_char(c)
-    is_after_digit = unicode.is_digit(c)
+    is_after_digit = c.is_digit()
     is_after_separator = false
   }
 
   plain
 }
 
-// The range has Unicode's hyphens and dashes.
-fn is_separator(c: Char) -> Bool {
-  c.is_space() or c is '-' | '_' | '.' | ',' | ':' | '/' | '\u{2010}'..='\u{2015}'
+fn is_accent(c: Char) -> Bool { c is '\u{300}'..='\u{36f}' }
+
+// Everything else is a separator. This lists what counts, because Unicode has hundreds of dashes,
+// apostrophes, dots and blanks, and one that was missed would let a course in twice. Some of those
+// are modifier letters. The signs tell C, C# and C++ apart.
+fn is_significant(c: Char) -> Bool {
+  c is '#' | '$' | '%' | '&' | '*' | '+' | '<' | '=' | '>' | '@'
+    or unicode.category(c) is :uppercase_letter | :lowercase_letter | :titlecase_letter
+      | :other_letter | :nonspacing_mark | :spacing_mark | :decimal_number | :letter_number
+      | :other_number | :private_use | :unassigned
+}
+
+// Returns the ASCII character that `c` would be taken for, or else `c`. Case has been folded, so a
+// Greek or Cyrillic letter goes by how its capital looks.
+fn ascii_twin(c: Char) -> Char {
+  if unicode.digit_value(c) is some(digit) { return Char(u8(digit) + '0') }
+
+  match c {
+    '\u{3b1}' | '\u{430}' => 'a'
+    '\u{3b2}' | '\u{432}' => 'b'
+    '\u{441}' => 'c'
+    '\u{3b5}' | '\u{435}' => 'e'
+    '\u{3b7}' | '\u{43d}' => 'h'
+    '\u{3b9}' | '\u{456}' | '\u{4cf}' | '\u{131}' => 'i'
+    '\u{3f3}' | '\u{458}' => 'j'
+    '\u{3ba}' | '\u{43a}' => 'k'
+    '\u{3bc}' | '\u{43c}' => 'm'
+    '\u{3bd}' => 'n'
+    '\u{3bf}' | '\u{43e}' => 'o'
+    '\u{3c1}' | '\u{440}' => 'p'
+    '\u{455}' => 's'
+    '\u{3c4}' | '\u{442}' => 't'
+    '\u{3c7}' | '\u{445}' => 'x'
+    '\u{3c5}' | '\u{443}' | '\u{4af}' => 'y'
+    '\u{3b6}' => 'z'
+    '\u{266f}' => '#'  // the musical sharp
+    '\u{2217}' => '*'
+    '\u{2795}' => '+'
+    else => c
+  }
 }

@@ -1,3 +1,5 @@
+import codec
+
 test "a course is the same however it's typed" {
   code =
     each("eth101", " ETH 101 ", "Eth.101", "ETH\u{2013}101", "ETH\u{a0}1\u{200b}01", "ＥＴＨ１０１")
@@ -12,3 +14,81 @@ expect key("Acme", "1.11") != key("Acme", "11.1")
 expect key("Acme", "C++ 1") != key("Acme", "C# 1")
 expect key("Acme", "ETH-101") != key("Apex", "ETH-101")
 expect key("Acme A", "B1") != key("Acme", "A B1")
+expect key("Acme", "A&P 1") != key("Acme", "AP 1")
+expect key("Acme", "倫理 1") != key("Acme", "法律 1")
+expect key("Acme", "कि") != key("Acme", "का")
+
+test "characters that look alike make one course" {
+  (one, other) = each(
+    ("St. Mary's", "St. Mary\u{2019}s"),
+    ("St. Mary's", "St. Mary\u{2bc}s"),
+    ("St. Mary's", "St. Mary\u{b4}s"),
+    ("St. Mary's", "St Marys"),
+    ("ETH-101", "ETH\u{2212}101"),
+    ("ETH-101", "ETH\u{30fc}101"),
+    ("ETH-101", "ETH\u{2800}101"),
+    ("ETH-101", "ETH-\u{661}\u{660}\u{661}"),
+    ("1/2", "1\u{2215}2"),
+    ("C#", "C\u{266f}"),
+    ("C++", "C\u{2795}\u{2795}"),
+    ("A*", "A\u{2217}"),
+    ("École", "ECOLE"),
+    ("IŞIK İPEK", "Işık ipek"),
+    ("ABEZHIKMNOPTYXJ", "ΑΒΕΖΗΙΚΜΝΟΡΤΥΧͿ"),    // Greek
+    ("ABEKMHOPCTXSIIJY", "АВЕКМНОРСТХЅІӀЈҮ"),  // Cyrillic
+    ("aceopxy", "асеорху"),
+  )
+  expect key(one, "1") == key(other, "1") and key("Acme", one) == key("Acme", other)
+}
+
+// Returns every character that has this Unicode property.
+fn chars_that_are(property: Str) -> List<Char> {
+  ranges = unicode.property_ranges(property) else panic("that's a property")
+  var chars = List<Char>()
+  for range in ranges.chunks(2) {
+    for code in range[0]..=range[1] { chars.push(Char.of(u32(code)) else continue) }
+  }
+
+  chars
+}
+
+test "no dash, quotation mark, bracket or blank makes a new course" {
+  property = each("Dash", "Quotation_Mark", "Ps", "Pe", "Pc", "White_Space", "Cc")
+  for c in chars_that_are(property) {
+    expect key("Mary{c}s", "{c}ETH{c}1{c}01{c}") == key("Mary's", "ETH 1-01")
+  }
+}
+
+test "no invisible character makes a new course, even between digits" {
+  for c in chars_that_are("Default_Ignorable_Code_Point") {
+    expect key("Ac{c}me", "1{c}01") == key("Acme", "101")
+  }
+}
+
+test "no change of case makes a new course" {
+  for c in chars_that_are("Changes_When_Casemapped") {
+    typed = "x{c}"
+    expect key(typed, typed) == key(unicode.upper(typed), unicode.lower(typed))
+  }
+}
+
+// A key that made every course the same would pass the tests above.
+test "each other letter or digit makes another course" {
+  chars = "abcdefghijklmnopqrstuvwxyz0123456789#$%&*+<=>@бгджλπ倫理".char_list()
+  var keys = Set<List<u8>>()
+  for first in chars {
+    for second in chars {
+      keys.extend([key("{first}", "{second}"), key("", "{first}{second}")])
+    }
+  }
+
+  expect keys.size == 2 * chars.size * chars.size
+}
+
+// If this fails, raise `key_version` too, or the courses that are stored could be credited again.
+test "keys are made as they were when this version was first stored" {
+  var sample = ""
+  for code in 0..0x3100 { sample.push_char(Char.of(u32(code)) else continue) }
+  expect (key_version, unicode.version, codec.hex(key(sample, "1.2")))
+    == (2, "17.0.0", "2902c874480730215a1fe67dcb8d6245f260408351bb728230216f7a81d2f82f")
+}

@@ -32,6 +32,11 @@ pub fn add_person(name: Str, role: Str = "professional") -> Person {
   id = admin()
     .post("/accounts", json.object().put("name", name).put("role", role).finish())
     .int_at("id")
+  sign_in(name, id)
+}
+
+// Gives an account a new token.
+pub fn sign_in(name: Str, id: Int) -> Person {
   Person { id, client: with_token(name, admin().post("/accounts/{id}/token", "").text_at("token")) }
 }
 

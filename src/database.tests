@@ -1,0 +1,35 @@
+import keys
+import sql
+import server/scenarios
+import server/test_db
+import ./main
+import ./office
+
+with scenarios
+with Keys, keys.KeyChecks = office.test_keys()
+
+// The first release made these keys. It credited Ann's course twice, and has it pending again.
+const first_release_rows: Sql = """
+  insert into account (name, role) values ('ann', 'professional'), ('rex', 'reviewer');
+  insert into program (name, cycle_months, required_hours, carryover_limit, category_caps)
+  values ('Nursing', 12, 8, 10, '\{"live": null}');
+  insert into certificate (number, holder_id, program_id) values ('N-1', 2, 1);
+  insert into cycle (certificate_id, holder_id, number, starts_on, ends_on, required_hours,
+    carryover_limit, category_caps, carried_in)
+  values (1, 2, 1, '2027-01-01', '2027-12-31', 8, 10, '\{"live": null}', 0);
+  insert into submission (cycle_id, holder_id, provider, course_code, course_key, category, hours, completed_on)
+  select 1, 2, 'Acme', code, sha256(convert_to('acme ' || code, 'utf8')), 'live', 5, '2027-02-01'
+  from (values ('mary''s'), ('mary\u{2019}s'), ('mary\u{2018}s')) as typed (code);
+  update submission set status = 'credited', credited_hours = 5, reviewer_id = 3, decided_at = now()
+  where id <= 2
+  """
+
+test "an upgrade keeps the credits that were given, and gives no more for the same course" {
+  test_db.run(main.main, Migrations.steps[..14], inserts: [first_release_rows], () => {
+    (ann, rex) = (office.sign_in("ann", 2), office.sign_in("rex", 3))
+    expect office.submit(ann, 1, "Marys").text_at("code") == "duplicate_course"
+    expect office.credit(rex, 3).text_at("code") == "duplicate_course"
+    expect office.reject(rex, 3).status() == 200
+    expect office.renew(ann.client, 1).json_at("next.carried_in") == "2.00"
+  })
+}
