@@ -150,5 +150,43 @@ pub Migrations is db.Schema {
     ),
     // The default is for the rows that are already stored, and for a build that's still serving.
     db.step("add_key_version", "alter table submission add key_version integer not null default 1"),
+
+    // With `one_open_cycle`, these give a certificate an unbroken chain of cycles, of which just
+    // the last is open. Keep each rule's subqueries to one key, or all its writers take turns.
+    db_rules.always(
+      "certificate_has_an_open_cycle",
+      "certificate",
+      "exists (select 1 from cycle where certificate_id = certificate.id and renewed_on is null)",
+    ),
+    db_rules.on_insert(
+      "cycle_follows_the_last",
+      "cycle",
+      """
+        new.number = 1 or new.starts_on = (select earlier.ends_on + 1 from cycle earlier
+          where earlier.certificate_id = new.certificate_id and earlier.number = new.number - 1)
+        """,
+    ),
+    db_rules.on_delete("cycle_is_kept", "cycle", "false"),
+    db_rules.on_update(
+      "cycle_keeps_its_place",
+      "cycle",
+      """
+        (new.id, new.certificate_id, new.holder_id, new.number, new.starts_on, new.ends_on)
+          = (old.id, old.certificate_id, old.holder_id, old.number, old.starts_on, old.ends_on)
+        """,
+    ),
+    db_rules.on_update(
+      "renewed_once_begun",
+      "cycle",
+      "new.renewed_on is null or new.renewed_on >= new.starts_on",
+    ),
+    db_rules.always(
+      "renewed_with_none_pending",
+      "cycle",
+      """
+        renewed_on is null
+          or not exists (select 1 from submission where cycle_id = cycle.id and status = 'pending')
+        """,
+    ),
   ]
 }

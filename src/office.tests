@@ -132,11 +132,19 @@ pub fn store_with_older_key(cycle_id: Int, code: Str) -> Int {
   }
 }
 
-// Sends a write straight to the scene's database, as another program could.
-pub fn database_refuses(write: Sql) -> Bool {
+pub const unique_violation: Str = "23505"
+
+// Sends writes straight to the scene's database in one transaction, as another program could.
+// Returns the name of the rule that refused them, or else Postgres's error code, so that a test
+// can't pass by a mistake in its SQL. It's none if they were saved.
+pub fn refused_by(writes: [Sql]) -> Text? {
   with db.Pool = db.new_pool(), db.Db = test_db.of_scene() {
-    db.transaction(tx => tx.execute(db.unchecked(write))) catch _ { return true }
+    db.transaction(tx => {
+      for write in writes { tx.execute(db.unchecked(write)) }
+    }) catch e {
+      return "{e}".strip_prefix("it broke the rule ") else e.code
+    }
   }
 
-  false
+  none
 }

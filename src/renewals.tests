@@ -3,7 +3,7 @@ import sql
 import tasks
 import server/scenarios
 import ./office {
-  add_person, add_program, admin, database_refuses, earn, first_cycle, rules, with_server,
+  add_person, add_program, admin, earn, first_cycle, refused_by, rules, with_server,
 }
 
 with scenarios
@@ -102,30 +102,81 @@ test "a renewal is saved whole or not at all, whatever fails" {
   })
 }
 
+// These are about the scene's first certificate, whose first cycle is the year 2027.
+fn close_first(carried_out: Int, on: Str = "2027-03-01") -> Sql {
+  "update cycle set renewed_on = {on}::date, carried_out = {carried_out} where id = 1"
+}
+
+fn open_next(carried_in: Int, starts_on: Str = "2028-01-01", number: Int = 2) -> Sql {
+  """
+    insert into cycle (certificate_id, holder_id, number, starts_on, ends_on, required_hours,
+      carryover_limit, category_caps, carried_in)
+    values (1, 2, {number}, {starts_on}::date, '2028-12-31', 30, 10, '\{}', {carried_in})
+    """
+}
+
 test "the database refuses a renewal or carried hours that weren't earned" {
   with_server(() => {
     (ann, rex) = (add_person("ann"), add_person("rex", "reviewer"))
     cycle = first_cycle(ann, add_program())
     earn(ann, rex, cycle, "A", 50, "self_study")
-    expect database_refuses("update cycle set renewed_on = '2027-03-01', carried_out = 0")
-    expect database_refuses("update cycle set carried_in = 30")
+    expect refused_by([close_first(0), open_next(0)]) == "renewal_is_earned"
+    expect refused_by(["update cycle set carried_in = 30"]) == "renewal_is_final"
     earn(ann, rex, cycle, "B", 25)
-    expect database_refuses("update cycle set renewed_on = '2027-03-01', carried_out = 4")
-    expect not database_refuses("update cycle set renewed_on = '2027-03-01', carried_out = 3")
-    expect database_refuses("update cycle set renewed_on = null, carried_out = null")
+    expect refused_by([close_first(4), open_next(4)]) == "renewal_is_earned"
+    expect refused_by([close_first(3), open_next(4)]) == "carried_from_the_last_cycle"
+    expect refused_by([close_first(3), open_next(3)]) is none
 
-    expect database_refuses("""
-      insert into submission (cycle_id, holder_id, provider, course_code, course_key, category, hours, completed_on)
-      values (1, 2, 'Acme', 'C', 'c', 'live', 1, '2027-02-01')
-      """)
-    expect database_refuses("{add_second_cycle} 4)")
-    expect not database_refuses("{add_second_cycle} 3)")
+    expect refused_by([
+      """
+        insert into submission (cycle_id, holder_id, provider, course_code, course_key, category, hours, completed_on)
+        values (1, 2, 'Acme', 'C', 'c', 'live', 1, '2027-02-01')
+        """,
+    ]) == "submission_fits_its_cycle"
   })
 }
 
-// It lacks only the value of `carried_in`.
-const add_second_cycle: Sql = """
-  insert into cycle (certificate_id, holder_id, number, starts_on, ends_on, required_hours,
-    carryover_limit, category_caps, carried_in)
-  values (1, 2, 2, '2028-01-01', '2028-12-31', 30, 10, '\{}',
-  """
+test "the database refuses a renewal that's early, strands a submission or leaves a gap" {
+  with_server(() => {
+    ann = add_person("ann")
+    cycle = first_cycle(ann, add_program(with_rules: rules(required: 0)))
+    pending = office.submit(ann, cycle, "A").int_at("id")
+    expect refused_by([close_first(0), open_next(0)]) == "renewed_with_none_pending"
+    _ = ann.client.delete("/submissions/{pending}")
+
+    expect refused_by([close_first(0)]) == "certificate_has_an_open_cycle"
+    expect refused_by([open_next(0)]) == office.unique_violation
+    expect refused_by([close_first(0, on: "2026-12-31"), open_next(0)]) == "renewed_once_begun"
+    expect refused_by([close_first(0), open_next(0, starts_on: "2027-12-31")])
+      == "cycle_follows_the_last"
+    expect refused_by([close_first(0), open_next(0, starts_on: "2028-01-02")])
+      == "cycle_follows_the_last"
+    expect refused_by([close_first(0), open_next(0, number: 3)]) == "carried_from_the_last_cycle"
+    expect refused_by([close_first(0, on: "2027-01-01"), open_next(0)]) is none
+  })
+}
+
+test "the database keeps every cycle, with its dates, and a renewed one as it was" {
+  with_server(() => {
+    ann = add_person("ann")
+    _ = office.renew(ann.client, first_cycle(ann, add_program(with_rules: rules(required: 0))))
+    cases: [(Sql, Str)] = [
+      ("delete from cycle where id = 1", "cycle_is_kept"),
+      ("delete from cycle where id = 2", "certificate_has_an_open_cycle"),
+      ("update cycle set carryover_limit = 5 where id = 1", "renewal_is_final"),
+      ("update cycle set starts_on = starts_on - 1 where id = 2", "cycle_keeps_its_place"),
+      ("update cycle set ends_on = ends_on + 1 where id = 2", "cycle_keeps_its_place"),
+      ("update cycle set number = 3 where id = 2", "cycle_keeps_its_place"),
+      (
+        "insert into certificate (number, holder_id, program_id) values ('N-2', 2, 1)",
+        "certificate_has_an_open_cycle",
+      ),
+    ]
+
+    for (write, rule) in cases { expect refused_by([write]) == rule }
+    expect refused_by(["delete from cycle where id = 2", open_next(0)]) == "cycle_is_kept"
+    expect refused_by(["update cycle set carryover_limit = 5 where id = 2"]) is none
+    expect refused_by(["update cycle set renewed_on = null, carried_out = null"])
+      == office.unique_violation
+  })
+}

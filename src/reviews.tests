@@ -1,7 +1,7 @@
 import keys
 import tasks
 import server/scenarios
-import ./office { add_person, add_program, admin, database_refuses, first_cycle, with_server }
+import ./office { add_person, add_program, admin, first_cycle, refused_by, with_server }
 
 with scenarios
 with Keys, keys.KeyChecks = office.test_keys()
@@ -93,11 +93,12 @@ test "the database refuses to take a credit back, or to hold a course twice" {
     _ = office.credit(rex, office.submit(ann, cycle, "A").int_at("id"))
     _ = office.submit(ann, cycle, "B")
 
-    expect database_refuses("update submission set credited_hours = 1 where id = 1")
-    expect database_refuses("delete from submission where id = 1")
-    expect database_refuses(
-      "update submission set course_key = (select course_key from submission where id = 1) where id = 2"
-    )
-    expect not database_refuses("update submission set hours = 1 where id = 2")
+    expect refused_by(["update submission set credited_hours = 1 where id = 1"])
+      == "decision_is_final"
+    expect refused_by(["delete from submission where id = 1"]) == "decision_is_kept"
+    expect refused_by([
+      "update submission set course_key = (select course_key from submission where id = 1) where id = 2",
+    ]) == office.unique_violation
+    expect refused_by(["update submission set hours = 1 where id = 2"]) is none
   })
 }
