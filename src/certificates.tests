@@ -62,3 +62,22 @@ test "a certificate needs a professional, a program, a new number and real dates
     expect rex.client.post("/certificates", "\{}").status() == 403
   })
 }
+
+fn issue_by_sql(holder_id: Int) -> List<Sql> {
+  [
+    "insert into certificate (id, number, holder_id, program_id) values (1, 'N-1', {holder_id}, 1)",
+    """
+      insert into cycle (certificate_id, holder_id, number, starts_on, ends_on, required_hours,
+        carryover_limit, category_caps, carried_in)
+      values (1, {holder_id}, 1, '2027-01-01', '2027-12-31', 30, 10, '\{}', 0)
+      """,
+  ]
+}
+
+test "the database lets only a professional hold a certificate" {
+  with_server(() => {
+    (ann, rex, _) = (add_person("ann"), add_person("rex", "reviewer"), add_program())
+    expect office.refused_by(issue_by_sql(rex.id)) == "held_by_a_professional"
+    expect office.refused_by(issue_by_sql(ann.id)) is none
+  })
+}

@@ -188,5 +188,33 @@ pub Migrations is db.Schema {
           or not exists (select 1 from submission where cycle_id = cycle.id and status = 'pending')
         """,
     ),
+
+    // A credit is a reviewer's decision on what a professional submitted. Since an account keeps
+    // its one role, nobody decides their own.
+    db_rules.on_insert("submission_begins_pending", "submission", "new.status = 'pending'"),
+    db_rules.on_update(
+      "submission_stays_as_sent",
+      "submission",
+      """
+        (new.id, new.cycle_id, new.holder_id, new.provider, new.course_code, new.course_key,
+          new.key_version, new.category, new.hours, new.completed_on)
+        = (old.id, old.cycle_id, old.holder_id, old.provider, old.course_code, old.course_key,
+          old.key_version, old.category, old.hours, old.completed_on)
+        """,
+    ),
+    db_rules.on_update(
+      "decided_by_a_reviewer",
+      "submission",
+      """
+        new.status = 'pending'
+          or exists (select 1 from account where id = new.reviewer_id and role = 'reviewer')
+        """,
+    ),
+    db_rules.always(
+      "held_by_a_professional",
+      "certificate",
+      "exists (select 1 from account where id = certificate.holder_id and role = 'professional')",
+    ),
+    db_rules.on_update("role_is_final", "account", "(new.id, new.role) = (old.id, old.role)"),
   ]
 }

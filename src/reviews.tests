@@ -1,6 +1,8 @@
 import keys
+import sql
 import tasks
 import server/scenarios
+import ./access
 import ./office { add_person, add_program, admin, first_cycle, refused_by, with_server }
 
 with scenarios
@@ -99,6 +101,59 @@ test "the database refuses to take a credit back, or to hold a course twice" {
     expect refused_by([
       "update submission set course_key = (select course_key from submission where id = 1) where id = 2",
     ]) == office.unique_violation
-    expect refused_by(["update submission set hours = 1 where id = 2"]) is none
+    expect refused_by([credit_by(rex.id, submission_id: 2)]) is none
+  })
+}
+
+fn credit_by(reviewer_id: Int, submission_id: Int = 1) -> Sql {
+  """
+    update submission
+    set status = 'credited', credited_hours = hours, reviewer_id = {reviewer_id}, decided_at = now()
+    where id = {submission_id}
+    """
+}
+
+test "the database takes a credit only as a reviewer's decision on a pending submission" {
+  with_server(() => {
+    (ann, bo, rex) = (add_person("ann"), add_person("bo"), add_person("rex", "reviewer"))
+    _ = office.submit(ann, first_cycle(ann, add_program()), "A")
+
+    for reviewer in [ann, rex] {
+      expect refused_by([
+        """
+          insert into submission (cycle_id, holder_id, provider, course_code, course_key, category,
+            hours, completed_on, status, credited_hours, reviewer_id, decided_at)
+          values (1, {ann.id}, 'Acme', 'B', 'b', 'live', 5, '2027-02-01', 'credited', 5, {reviewer.id}, now())
+          """,
+      ]) == "submission_begins_pending"
+    }
+
+    for id in [ann.id, bo.id, access.first_administrator_id] {
+      expect refused_by([credit_by(id)]) == "decided_by_a_reviewer"
+    }
+
+    expect refused_by(["update account set role = 'reviewer' where id = {bo.id}", credit_by(bo.id)])
+      == "role_is_final"
+    expect refused_by([credit_by(rex.id)]) is none
+  })
+}
+
+test "the database keeps a pending submission as it was sent" {
+  with_server(() => {
+    (ann, program) = (add_person("ann"), add_program())
+    _ = office.submit(ann, first_cycle(ann, program), "A")
+    other_cycle = first_cycle(ann, program, "2026-01-01")
+    changes: [Sql] = [
+      "cycle_id = {other_cycle}",
+      "course_code = 'B'",
+      "course_key = 'b'",
+      "category = 'self_study'",
+      "hours = 50",
+      "completed_on = '2020-01-01'",
+    ]
+
+    for change in changes {
+      expect refused_by(["update submission set {change}"]) == "submission_stays_as_sent"
+    }
   })
 }
