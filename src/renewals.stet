@@ -19,22 +19,23 @@ pub fn add_routes(edit router: http.Router<Text>) {
 }
 
 // Returns the hours that carry over, or fails if the cycle can't be renewed today.
-fn approve(cycle: Cycle, progress: Progress, today: Date) -> Amount {
+fn approve(progress: Progress, today: Date) -> Amount {
+  spec judged = progress.cycle
   spec ledger = progress.ledger
   claim succeeds
-    == (cycle.renewed_on is none
-      and cycle.starts_on <= today
+    == (judged.renewed_on is none
+      and judged.starts_on <= today
       and progress.pending == 0
-      and hours.within_caps(ledger) + ledger.carried_in.units >= ledger.required.units)
+      and hours.within_caps(ledger) + judged.carried_in.units >= judged.rules.required_hours.units)
   claim if succeeds { result == ledger.standing().carryover }
   claim if succeeds {
-    result.units <= hours.within_caps(ledger) and result <= ledger.carryover_limit
+    result.units <= hours.within_caps(ledger) and result <= judged.rules.carryover_limit
   }
 
-  cycle.check_open()
+  progress.cycle.check_open()
 
   // Otherwise someone who renewed early could renew again at once, on carried hours alone.
-  if today < cycle.starts_on {
+  if today < progress.cycle.starts_on {
     fail error.conflict("That cycle hasn't begun.", code: "not_begun")
   }
 
@@ -55,14 +56,14 @@ data Renewal is Json { renewed: Cycle, next: Cycle }
 
 fn renew(renewer: Renewer, edit tx: Tx, id: Int) -> Created<Renewal> {
   claim before cycles.open(_, _, _, opening) {
-    any approve(_, _, _) returned carried { opening.carried_in == carried }
+    any approve(_, _) returned carried { opening.carried_in == carried }
   }
 
   rows = renewer.cycles()
   cycle = error.found(tx.find<Cycle>(rows, id))
   today = calendar.today()
   progress = standings.progress(edit tx, access.visible_submissions(renewer.user), cycle)
-  carryover = approve(cycle, progress, today)
+  carryover = approve(progress, today)
 
   renewed = row.required(tx.execute_one<Cycle>("""
     update {rows} set renewed_on = {today}, carried_out = {carryover} where id = {id} returning *

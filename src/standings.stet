@@ -14,8 +14,19 @@ pub fn add_routes(edit router: http.Router<Text>) {
   router.query("GET /cycles/:id/standing", show_standing)
 }
 
-// A cycle's credited hours, and those that are still waiting for review.
-pub data Progress { ledger: Ledger, pending: Hours }
+// A cycle, with its credited hours and those that are still waiting for review.
+pub type Progress {
+  pub readonly cycle: Cycle,
+  pub readonly ledger: Ledger,
+  pub readonly pending: Hours,
+}
+  // Hours are only ever judged by their own cycle's rules and carried hours.
+  claim @ledger.required == @cycle.rules.required_hours
+  claim @ledger.carryover_limit == @cycle.rules.carryover_limit
+  claim @ledger.carried_in == @cycle.carried_in
+  claim every each in @ledger.categories {
+    @cycle.rules.category_caps.value.get(each.category) == some(each.cap)
+  }
 
 data Tally is Row { cycle_id: Int, category: Text, approved: Total, pending: Total }
 
@@ -25,6 +36,11 @@ pub fn progress_of_each(
   submissions: sql.Rows<Submissions>,
   wanted: [Cycle],
 ) -> List<Progress> {
+  claim if succeeds {
+    result.size == wanted.size
+      and every index, cycle in wanted { identical(result[index].cycle, cycle) }
+  }
+
   tallies = tx.all<Tally>("""
     select cycle_id, category, coalesce(sum(credited_hours), 0) as approved,
       coalesce(sum(hours) filter (where status = 'pending'), 0) as pending
@@ -33,15 +49,27 @@ pub fn progress_of_each(
     group by cycle_id, category order by category
     """)
 
-  wanted.map(cycle => progress_from(cycle, tallies.filter(tally => tally.cycle_id == cycle.id)))
+  wanted.map(cycle => progress_from(cycle, tallies))
 }
 
 pub fn progress(edit tx: Tx, submissions: sql.Rows<Submissions>, cycle: Cycle) -> Progress {
+  claim if succeeds { identical(result.cycle, cycle) }
+
   progress_of_each(edit tx, submissions, [cycle])[0]
 }
 
 fn progress_from(cycle: Cycle, tallies: [Tally]) -> Progress {
-  categories = tallies.map(tally => CategoryHours {
+  // Each of the cycle's own tallies counts once, in its category, and no other cycle's does.
+  spec its_own = tallies.filter(tally => tally.cycle_id == cycle.id)
+  claim identical(result.cycle, cycle)
+  claim result.pending == its_own.sum(tally => tally.pending)
+  claim result.ledger.categories.size == its_own.size
+  claim every index, each in result.ledger.categories {
+    each.category == its_own[index].category and each.approved == its_own[index].approved
+  }
+
+  own = tallies.filter(tally => tally.cycle_id == cycle.id)
+  categories = own.map(tally => CategoryHours {
     category: tally.category,
     approved: tally.approved,
     cap: cycle.rules.category_caps.value.get(tally.category)
@@ -49,13 +77,14 @@ fn progress_from(cycle: Cycle, tallies: [Tally]) -> Progress {
   })
 
   Progress {
+    cycle,
     ledger: Ledger {
       required: cycle.rules.required_hours,
       carryover_limit: cycle.rules.carryover_limit,
       carried_in: cycle.carried_in,
       categories,
     },
-    pending: tallies.sum(tally => tally.pending),
+    pending: own.sum(tally => tally.pending),
   }
 }
 
@@ -71,15 +100,30 @@ data StandingView is Json {
 }
 
 fn show_standing(user: MaybeStaff<Text>, edit tx: Tx, id: Int) -> StandingView {
+  claim if succeeds {
+    any progress(_, _, _) returned found { identical(result, found.view()) }
+  }
+
   cycle = error.found(tx.find<Cycle>(access.visible_cycles(user), id))
-  Progress { ledger, pending } = progress(edit tx, access.visible_submissions(user), cycle)
+  progress(edit tx, access.visible_submissions(user), cycle).view()
+}
+
+fn Progress.view(self) -> StandingView {
+  claim result.required == @cycle.rules.required_hours and result.carried_in == @cycle.carried_in
+  claim result.standing.value == @ledger.standing() and result.pending == @pending
+  claim result.categories.size == @ledger.categories.size
+  claim every index, shown in result.categories {
+    each = @ledger.categories[index]
+    (shown.category, shown.approved, shown.cap, shown.counted)
+      == (each.category, each.approved, each.cap, each.counted())
+  }
 
   StandingView {
-    required: ledger.required,
-    carried_in: ledger.carried_in,
-    standing: Flat(ledger.standing()),
-    pending,
-    categories: ledger.categories.map(each => CategoryView {
+    required: @ledger.required,
+    carried_in: @ledger.carried_in,
+    standing: Flat(@ledger.standing()),
+    pending: @pending,
+    categories: @ledger.categories.map(each => CategoryView {
       category: each.category,
       approved: each.approved,
       cap: each.cap,
