@@ -1,4 +1,4 @@
-fn ends(starts_on: Str, months: Int) -> Text? {
+fn ends(starts_on: Str, months: CycleMonths) -> Text? {
   last_day(Date.parse(starts_on) else panic("that's a date"), months).map(day => "{day}")
 }
 

@@ -62,6 +62,10 @@ fn show_certificate(user: MaybeStaff<Text>, id: Int) -> Certificate {
 data NewCertificate is Json { number: Name, holder_id: Int, program_id: Int, starts_on: Date }
 
 fn issue(admin: Administrator, edit tx: Tx, new: NewCertificate) -> Created<Certificate> {
+  claim before cycles.open(_, _, _, opening) {
+    opening.number == 1 and opening.starts_on == new.starts_on and opening.carried_in == 0
+  }
+
   program = error.check_field(
     "program_id",
     tx.find<Program>(access.programs(), new.program_id),

@@ -68,10 +68,27 @@ pub fn open(
   program: Program,
   new: Opening,
 ) -> Cycle {
+  claim before insert(_, _, opening, last_day, rules) {
+    opening == new
+      and identical(rules, program.rules)
+      and some(last_day) == calendar.last_day(new.starts_on, program.cycle_months)
+  }
+
+  claim if succeeds { insert returned _ }
+
   ends_on = calendar.last_day(new.starts_on, program.cycle_months)
     else fail error.bad_request("The cycle would end after the year 9999.")
 
-  rules = program.rules
+  insert(edit tx, rows, new, ends_on, program.rules)
+}
+
+fn insert(
+  edit tx: Tx,
+  rows: sql.Writable<Cycles, sql.Everyone>,
+  new: Opening,
+  ends_on: Date,
+  rules: Rules,
+) -> Cycle {
   row.required(tx.execute_one<Cycle>("""
     insert into {rows} (certificate_id, holder_id, number, starts_on, ends_on, carried_in,
       required_hours, carryover_limit, category_caps)

@@ -20,6 +20,11 @@ import ./shortfalls
 import ./standings
 import ./submissions
 
+// These are the only ways to open or close a cycle, so their claims cover every route.
+claim never uses cycles.insert except [cycles.open]
+claim never uses cycles.open except [certificates.issue, renewals.renew]
+claim never uses renewals.close except [renewals.renew]
+
 fn add_routes(edit router: http.Router<Text>) {
   accounts.add_routes(edit router)
   programs.add_routes(edit router)

@@ -7,7 +7,7 @@ import server/http { Created, SignedIn }
 import server/row_ids { Id }
 import server/verbs { Verbs }
 import ./access { Administrator, Programs }
-import ./calendar
+import ./calendar { CycleMonths }
 import ./hours { Amount }
 import ./inputs { Name, Paging }
 
@@ -32,8 +32,6 @@ pub data Rules is Json, Row {
   carryover_limit: Amount,
   category_caps: json.AsText<CategoryCaps>,
 }
-
-pub type CycleMonths = Int where 1 <= it <= 1200
 
 pub data Program is Json, Row {
   id: Id<Programs>,

@@ -55,19 +55,32 @@ fn approve(progress: Progress, today: Date) -> Amount {
 data Renewal is Json { renewed: Cycle, next: Cycle }
 
 fn renew(renewer: Renewer, edit tx: Tx, id: Int) -> Created<Renewal> {
-  claim before cycles.open(_, _, _, opening) {
-    any approve(_, _) returned carried { opening.carried_in == carried }
+  // The cycle that's closed is the one that was approved today, with the approved carryover.
+  claim before close(_, _, closed, day, carried_out) {
+    calendar.today returned day and any approve(judged, on) returned approved {
+      identical(judged.cycle, closed) and on == day and carried_out == approved
+    }
   }
+
+  // The next is the same certificate's, and no day is in both or in neither.
+  claim before cycles.open(_, _, _, opening) {
+    any close(_, _, closed, _, carried_out) returned _ {
+      opening.carried_in == carried_out
+        and opening.certificate_id == closed.certificate_id
+        and opening.holder_id == closed.holder_id
+        and opening.number == closed.number + 1
+        and time.days_between(closed.ends_on, opening.starts_on) == 1
+    }
+  }
+
+  claim if succeeds { cycles.open returned _ }
 
   rows = renewer.cycles()
   cycle = error.found(tx.find<Cycle>(rows, id))
   today = calendar.today()
   progress = standings.progress(edit tx, access.visible_submissions(renewer.user), cycle)
   carryover = approve(progress, today)
-
-  renewed = row.required(tx.execute_one<Cycle>("""
-    update {rows} set renewed_on = {today}, carried_out = {carryover} where id = {id} returning *
-    """))
+  renewed = close(edit tx, renewer, cycle, today, carryover)
 
   program = row.required(tx.one<Program>("""
     select program.* from {access.programs()}
@@ -85,4 +98,11 @@ fn renew(renewer: Renewer, edit tx: Tx, id: Int) -> Created<Renewal> {
   })
 
   Created(Renewal { renewed, next })
+}
+
+fn close(edit tx: Tx, renewer: Renewer, cycle: Cycle, today: Date, carryover: Amount) -> Cycle {
+  row.required(tx.execute_one<Cycle>("""
+    update {renewer.cycles()} set renewed_on = {today}, carried_out = {carryover}
+    where id = {cycle.id} returning *
+    """))
 }
