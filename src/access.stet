@@ -46,11 +46,13 @@ fn account_id(caller_id: Str) -> Int {
   caller_id.to_int() else panic("sign_in gives an account's id")
 }
 
-pub check Administrator { staff: Staff<Text> }
+pub check Administrator { staff: Staff<Text> } where @staff.role == Int(Role.administrator)
 
 pub Administrator is verbs.Caller<Text> {
   checks = ["administrator"]
   fn admit(take by: Staff<Text>, _given: (), edit _tx: verbs.NoDatabase) -> Administrator {
+    claim succeeds == (by.role == Int(Role.administrator))
+
     if by.role != Int(Role.administrator) {
       fail error.forbidden("Only an administrator may do that.")
     }
@@ -60,11 +62,13 @@ pub Administrator is verbs.Caller<Text> {
 }
 
 // An administrator isn't one, so whoever sets the rules doesn't also credit the hours.
-pub check Reviewer { staff: Staff<Text> }
+pub check Reviewer { staff: Staff<Text> } where @staff.role == Int(Role.reviewer)
 
 pub Reviewer is verbs.Caller<Text> {
   checks = ["reviewer"]
   fn admit(take by: Staff<Text>, _given: (), edit _tx: verbs.NoDatabase) -> Reviewer {
+    claim succeeds == (by.role == Int(Role.reviewer))
+
     if by.role != Int(Role.reviewer) { fail error.forbidden("Only a reviewer may do that.") }
     Reviewer { staff: by }
   }
@@ -74,10 +78,13 @@ pub fn Reviewer.id(self) -> Int { account_id(@staff.id) }
 
 // A professional, who may renew their own certificates, or an administrator, who may renew any.
 pub check Renewer { pub readonly user: MaybeStaff<Text> }
+  where if @user.staff is some(staff) { staff.role == Int(Role.administrator) } else { true }
 
 pub Renewer is verbs.Caller<Text> {
   checks = ["not a reviewer"]
   fn admit(take by: MaybeStaff<Text>, _given: (), edit _tx: verbs.NoDatabase) -> Renewer {
+    claim fails == (by.staff is some(staff) and staff.role != Int(Role.administrator))
+
     if by.staff is some(staff) and staff.role != Int(Role.administrator) {
       fail error.forbidden("Only the holder or an administrator may renew.")
     }

@@ -25,6 +25,23 @@ claim never uses cycles.insert except [cycles.open]
 claim never uses cycles.open except [certificates.issue, renewals.renew]
 claim never uses renewals.close except [renewals.renew]
 
+// Nothing else writes to the database. Before you list another, test who may call it.
+claim never uses Db.write except [
+  // These take an Administrator.
+  accounts.add_account,
+  accounts.replace_token,
+  accounts.revoke_token,
+  programs.add_program,
+  programs.change_program,
+  certificates.issue,
+  // This takes a Reviewer.
+  reviews.decide,
+  // These reach the caller's own rows, though an administrator may renew anyone's.
+  submissions.submit,
+  submissions.withdraw,
+  renewals.renew,
+]
+
 fn add_routes(edit router: http.Router<Text>) {
   accounts.add_routes(edit router)
   programs.add_routes(edit router)
