@@ -9,6 +9,9 @@
 - **Should a certificate renew before its deadline?** We allow it, so that it needn't expire first.
   That closes the cycle, so a course taken in the rest of its dates counts for nothing. Counting it
   in the next cycle would get around the carryover limit.
+- **May a professional tell how busy the office is?** Ids come from counters that everyone shares, so
+  the gaps between their own show how many records were added meanwhile, though not whose they are
+  or what's in them. We left that, since hiding it would change every id and each list's order.
 
 ## Rules that must always hold
 1. My certificate renews only when my approved and carried hours meet the requirement.
