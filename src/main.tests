@@ -12,13 +12,16 @@ with Keys, keys.KeyChecks = office.test_keys()
 fn set_up_professional(name: Str) -> Customer {
   (holder, reviewer) = (add_person(name), add_person("reviewer", "reviewer"))
   program = add_program("Program {holder.id}", rules(required: 5))
-  _ = office.change_program(admin(), program, rules(required: 4), applies_now: true)
+
+  // A leak is known by the holder's name, and a category is the only text in a standing.
+  with_own_category = rules(required: 4).replace("self_study", name)
+  _ = office.change_program(admin(), program, with_own_category, applies_now: true)
 
   renewed = first_cycle(holder, program, "2026-01-01")
-  office.earn(holder, reviewer, renewed, "{name} 1", 6, completed_on: "2026-06-01")
+  office.earn(holder, reviewer, renewed, "{name} 1", 6, name, completed_on: "2026-06-01")
   current = office.renew(holder.client, renewed).int_at("next.id")
   _ = office.reject(reviewer, office.submit(holder, current, "{name} 2").int_at("id"))
-  _ = office.submit(holder, current, "{name} 3")
+  _ = office.submit(holder, current, "{name} 3", category: name)
   _ = holder.client.delete("/submissions/{office.submit(holder, current, "{name} 4").int_at("id")}")
 
   ready = first_cycle(holder, program, "2026-04-01")

@@ -1,7 +1,8 @@
 import keys
 import sql
 import tasks
-import server/scenarios
+import server/scenarios { anonymous }
+import server/test_db
 import ./access
 import ./office { add_person, add_program, admin, first_cycle, refused_by, with_server }
 
@@ -31,6 +32,46 @@ test "only a reviewer decides" {
     for person in [ann, add_person("ada", "administrator")] {
       expect office.credit(person, id).status() == 403 and office.reject(person, id).status() == 403
     }
+  })
+}
+
+// Returns the rows of all our tables, apart from one submission's.
+fn all_rows_but(submission_id: Int) -> List<List<Text?>> {
+  test_db.rows("""
+    select account::text from account union all select program::text from program
+    union all select certificate::text from certificate union all select cycle::text from cycle
+    union all select submission::text from submission where id <> {submission_id} order by 1
+    """)
+}
+
+// The access test can't try this, since a decision only works once.
+test "a decision changes its own submission alone, and one that's refused changes nothing" {
+  decision = each(Status.credited, Status.rejected)
+  with_server(() => {
+    (ann, bo, rex) = (add_person("ann"), add_person("bo"), add_person("rex", "reviewer"))
+    program = add_program()
+    cycle = first_cycle(ann, program)
+    id = office.submit(ann, cycle, "A").int_at("id")
+    _ = office.submit(ann, cycle, "B")
+    _ = office.submit(bo, first_cycle(bo, program), "A")
+    former = add_person("roy", "reviewer")
+    _ = admin().delete("/accounts/{former.id}/token")
+
+    path = "/submissions/{id}/{if decision == :credited { "credit" } else { "reject" }}"
+    (others, pending) = (all_rows_but(id), ann.client.get("/submissions/{id}").body)
+    for (client, status) in [
+      (ann.client, 403),
+      (bo.client, 403),
+      (admin(), 403),
+      (former.client, 401),
+      (anonymous(), 401),
+    ] {
+      expect client.post(path, `{"note":"Seen."}`).status() == status
+      expect all_rows_but(id) == others and ann.client.get("/submissions/{id}").body == pending
+    }
+
+    expect rex.client.post(path, `{"note":"Seen."}`).text_at("status") == decision.name
+    expect all_rows_but(id) == others
   })
 }
 
