@@ -1,134 +1,393 @@
 // Runs generated histories on the server and on a plain model of the spec, and compares them. The
-// model counts whole hours one at a time, and calls none of the server's code.
+// model counts lessons one at a time, and calls none of the server's code.
+import json
 import keys
-import server/scenarios
+import time { Date }
+import server/scenarios { Reply }
 import ./hours { Hours }
-import ./office { add_person, add_program, admin, first_cycle, with_server }
+import ./office { Person, add_person, admin, first_cycle, with_server }
 
 with scenarios
 with Keys, keys.KeyChecks = office.test_keys()
 
-// The numbers are small, so that a few steps reach each cap, limit and requirement.
+// ## The model
+
+// Amounts are in lessons. They're small, so that a few steps reach each cap, limit and requirement.
 type Few = Int where 0 <= it <= 6
 type Length = Int where 1 <= it <= 6
-type Code = Int where 0 <= it <= 7
-type Kind = live | self_study
-type Outcome = credited | rejected | undecided
+type Months = Int where 1 <= it <= 3
 
-data Terms { required: Few, limit: Few, cap: Few }
-data Course { code: Code, kind: Kind, length: Length }
+type Holder = ann | bo
+type Field = nursing | law
+type Kind = live | self_study | online
 
-type Action = submit(Course, Outcome) | credit_the_rest | renew | set_terms(Terms, is_now: Bool)
-type Actions = List<Action> where it.size <= 16
-
-data Entry { id: Int, course: Course, year: Int, outcome: Outcome }
-
-// The open cycle begins on April 1 of `year`.
-data Model {
-  year: Int,
-  terms: Terms,
-  next_terms: Terms,
-  carried: Int = 0,
-  entries: List<Entry> = [],
+table Certificate | holder: Holder | field: Field | first_day: Str {
+  anns_nursing    | :ann           | :nursing     | "2026-12-01"
+  anns_law        | :ann           | :law         | "2027-03-01"
+  bos_nursing     | :bo            | :nursing     | "2027-02-01"
 }
 
-// Returns how many hours are missing, and how many would carry over.
-fn Model.count(self) -> (Int, Int) {
-  var missing: Int = @terms.required, surplus = 0, self_study = 0
-  for _ in 0..@carried {
-    if missing > 0 { missing -= 1 }
+// Live courses have no cap. Online ones aren't accepted unless they have one.
+data Terms { required: Few, limit: Few, self_study_cap: Few, online_cap: Few?, months: Months }
+
+fn Terms.accepts(self, kind: Kind) -> Bool { kind != :online or @online_cap is not none }
+
+fn Terms.cap(self, kind: Kind) -> Few? {
+  match kind {
+    :live => none
+    :self_study => @self_study_cap
+    :online => @online_cap
+  }
+}
+
+type Status = pending | credited(Int) | rejected | withdrawn
+
+data Entry {
+  id: Int,
+  holder: Holder,
+  cycle_id: Int,
+  code: Int,
+  kind: Kind,
+  length: Int,
+  status: Status,
+}
+
+fn Entry.is_live(self) -> Bool { @status is :pending | :credited(_) }
+
+// A certificate's open cycle, which begins on the first of a month.
+data Open { id: Int, starts_on: Date, ends_on: Date, terms: Terms, carried: Int }
+
+fn open_cycle(id: Int, starts_on: Date, terms: Terms, carried: Int) -> Open {
+  next_start = starts_on.plus_months(terms.months) else panic("a history is short")
+  Open { id, starts_on, ends_on: shifted(next_start, -1), terms, carried }
+}
+
+fn shifted(day: Date, by: Int) -> Date { day.plus_days(by) else panic("a history is short") }
+
+// `terms` has one for each Field, and `open` has one for each Certificate.
+data Model { today: Date, terms: List<Terms>, open: List<Open>, entries: List<Entry> = [] }
+
+data Count { missing: Int, counted: Int = 0, over_cap: Int = 0, surplus: Int = 0, pending: Int = 0 }
+
+fn Model.count(self, cycle: Open) -> Count {
+  var count = Count { missing: cycle.terms.required }, taken = [0; 3]
+  for _ in 0..cycle.carried {
+    if count.missing > 0 { count.missing -= 1 }
   }
 
   for entry in @entries {
-    if entry.year != @year or entry.outcome != :credited { continue }
-    for _ in 0..entry.course.length {
-      if entry.course.kind == :self_study {
-        self_study += 1
-        if self_study > @terms.cap { continue }
+    if entry.cycle_id != cycle.id { continue }
+    if entry.status == :pending { count.pending += entry.length }
+    :credited(lessons) = entry.status else continue
+    for _ in 0..lessons {
+      taken[Int(entry.kind)] += 1
+      if cycle.terms.cap(entry.kind) is some(cap) and taken[Int(entry.kind)] > cap {
+        count.over_cap += 1
+        continue
       }
 
-      if missing > 0 { missing -= 1 } else if surplus < @terms.limit { surplus += 1 }
+      count.counted += 1
+      if count.missing > 0 {
+        count.missing -= 1
+      } else if count.surplus < cycle.terms.limit {
+        count.surplus += 1
+      }
     }
   }
 
-  (missing, surplus)
+  count
 }
 
-// Today is 2027-03-01.
-fn Model.has_begun(self) -> Bool { @year <= 2026 }
-fn Model.has_ended(self) -> Bool { @year < 2026 }
+// ## The server, beside the model
 
-fn Terms.rules(self) -> Text { office.rules(@required, @limit, @cap) }
+// A lesson isn't a whole number of hours, so a sum that's rounded would show.
+fn in_hours(lessons: Int) -> Hours { Hours.units(lessons * 37) }
 
-test "the server agrees with a plain model" (terms: Terms, actions: Actions) {
-  set_time_limit(5m)
+fn Terms.body(self) -> json.Writer {
+  var caps = json.object().raw("live", "null").put("self_study", in_hours(@self_study_cap))
+  if @online_cap is some(cap) { caps = caps.put("online", in_hours(cap)) }
+  rules = json.object()
+    .put("required_hours", in_hours(@required))
+    .put("carryover_limit", in_hours(@limit))
+    .object("category_caps", caps)
+  json.object().put("cycle_months", @months).object("rules", rules)
+}
+
+// Returns a refusal's code, or else "ok".
+fn outcome(reply: Reply) -> Text {
+  if reply.status() < 300 { "ok" } else { reply.text_at("code") }
+}
+
+data World { model: Model, holders: List<Person>, rex: Person, program_ids: List<Int> }
+
+fn World.new(terms: [Terms]) -> World {
+  holders = Holder.all.map(holder => add_person(holder.name))
+  program_ids = Field.all.map(field => {
+    admin()
+      .post("/programs", terms[Int(field)].body().put("name", field.name).finish())
+      .int_at("id")
+  })
+
+  open = Certificate.all.map(
+    each => open_cycle(
+      first_cycle(holders[Int(each.holder)], program_ids[Int(each.field)], each.first_day),
+      Date.parse(each.first_day) else panic("that's a date"),
+      terms[Int(each.field)],
+      carried: 0,
+    )
+  )
+
+  model = Model { today: Date { year: 2027, month: 3, day: 1 }, terms, open }
+  World { model, holders, rex: add_person("rex", "reviewer"), program_ids }
+}
+
+type Day = first | today | last | before_first | after_last
+
+fn World.date(self, certificate: Certificate, day: Day) -> Date {
+  cycle = @model.open[Int(certificate)]
+  match day {
+    :first => cycle.starts_on
+    :today => @model.today
+    :last => cycle.ends_on
+    :before_first => shifted(cycle.starts_on, -1)
+    :after_last => shifted(cycle.ends_on, 1)
+  }
+}
+
+// Returns the new entry's position, or none if the submission was refused.
+fn World.submit(edit self, to: Certificate, code: Int, kind: Kind, length: Int, day: Day) -> Int? {
+  (cycle, completed_on) = (@model.open[Int(to)], @date(to, day))
+  is_repeat = @model.entries.any(
+    entry => entry.holder == to.holder and entry.code == code and entry.is_live()
+  )
+
+  expected = if not cycle.terms.accepts(kind) {
+    "unknown_category"
+  } else if completed_on > @model.today {
+    "not_completed"
+  } else if completed_on < cycle.starts_on or completed_on > cycle.ends_on {
+    "outside_cycle"
+  } else if is_repeat {
+    "duplicate_course"
+  } else {
+    "ok"
+  }
+
+  typed = ["C-{code}", "c {code}", "C\u{2212}{code}"][@model.entries.size % 3]
+  holder = @holders[Int(to.holder)]
+  reply = office.submit(holder, cycle.id, typed, in_hours(length), kind.name, "{completed_on}")
+  expect outcome(reply) == expected
+  if expected != "ok" { return none }
+
+  id = reply.int_at("id")
+  @model.entries.push(Entry {
+    id,
+    holder: to.holder,
+    cycle_id: cycle.id,
+    code,
+    kind,
+    length,
+    status: :pending,
+  })
+
+  @model.entries.size - 1
+}
+
+type Ending = credit | credit_part(Length) | reject | withdraw
+
+fn World.end(edit self, position: Int, ending: Ending) {
+  entry = @model.entries[position]
+  (reply, status) = match ending {
+    :credit => (office.credit(@rex, entry.id), Status.credited(entry.length))
+    :credit_part(part) => (
+      office.credit(@rex, entry.id, json.object().put("hours", in_hours(part)).finish()),
+      Status.credited(part),
+    )
+    :reject => (office.reject(@rex, entry.id), Status.rejected)
+    :withdraw =>
+      (@holders[Int(entry.holder)].client.delete("/submissions/{entry.id}"), Status.withdrawn)
+  }
+
+  if entry.status == :withdrawn {
+    expect reply.status() == 404
+  } else if entry.status != :pending {
+    expect outcome(reply) == "already_decided"
+  } else if ending is :credit_part(part) and part > entry.length {
+    expect outcome(reply) == "more_than_submitted"
+  } else {
+    expect outcome(reply) == "ok"
+    @model.entries[position].status = status
+  }
+}
+
+fn World.renew(edit self, certificate: Certificate) {
+  cycle = @model.open[Int(certificate)]
+  count = @model.count(cycle)
+  expected = if @model.today < cycle.starts_on {
+    "not_begun"
+  } else if count.pending > 0 {
+    "review_pending"
+  } else if count.missing > 0 {
+    "hours_short"
+  } else {
+    "ok"
+  }
+
+  reply = office.renew(@holders[Int(certificate.holder)].client, cycle.id)
+  expect outcome(reply) == expected
+  if expected != "ok" { return }
+
+  @model.open[Int(certificate)] = open_cycle(
+    reply.int_at("next.id"),
+    shifted(cycle.ends_on, 1),
+    @model.terms[Int(certificate.field)],
+    carried: count.surplus,
+  )
+}
+
+fn World.set_terms(edit self, field: Field, new: Terms, is_now: Bool) {
+  reached = Certificate.all.filter(
+    each => is_now and each.field == field and @model.today <= @model.open[Int(each)].ends_on
+  )
+  is_in_use = reached.any(each => @model.entries.any(entry => {
+    entry.cycle_id == @model.open[Int(each)].id and entry.is_live() and not new.accepts(entry.kind)
+  }))
+
+  body = new.body().put("apply_to_current_cycles", is_now).finish()
+  expect outcome(admin().put("/programs/{@program_ids[Int(field)]}", body))
+    == if is_in_use { "category_in_use" } else { "ok" }
+  if is_in_use { return }
+
+  @model.terms[Int(field)] = new
+  for each in reached { @model.open[Int(each)].terms = new }
+}
+
+fn World.wait_until(edit self, day: Date) {
+  if day <= @model.today { return }
+  scenarios.move_clock(24h * time.days_between(@model.today, day))
+  @model.today = day
+}
+
+// ## What everyone is shown
+
+fn World.compare(self) {
+  listed = @rex.client.get("/certificates")
+  for index, certificate in Certificate.all {
+    cycle = @model.open[index]
+    expect listed.text_at("items.{index}.deadline") == "{cycle.ends_on}"
+    expect listed.json_at("items.{index}.is_expired") == "{cycle.ends_on < @model.today}"
+
+    count = @model.count(cycle)
+    standing = @holders[Int(certificate.holder)].client.get("/cycles/{cycle.id}/standing")
+    for (field, lessons) in [
+      ("required", Int(cycle.terms.required)),
+      ("carried_in", cycle.carried),
+      ("counted", count.counted),
+      ("over_cap", count.over_cap),
+      ("short_by", count.missing),
+      ("carryover", count.surplus),
+      ("pending", count.pending),
+    ] {
+      expect (field, standing.json_at(field)) == (field, "{in_hours(lessons)}")
+    }
+  }
+
+  @compare_shortfalls(within_days: 30, include_overdue: false)
+  @compare_shortfalls(within_days: 999, include_overdue: true)
+}
+
+fn World.compare_shortfalls(self, within_days: Int, include_overdue: Bool) {
+  report =
+    @rex.client.get("/shortfalls?within_days={within_days}&include_overdue={include_overdue}")
+  var row = 0
+  for cycle in @model.open.sorted_by(each => (each.ends_on, each.id)) {
+    (count, days_left) = (@model.count(cycle), time.days_between(@model.today, cycle.ends_on))
+    if count.missing == 0 or days_left > within_days or (days_left < 0 and not include_overdue) {
+      continue
+    }
+
+    expect report.int_at("items.{row}.cycle_id") == cycle.id
+    expect report.int_at("items.{row}.days_left") == days_left
+    expect report.json_at("items.{row}.short_by") == "{in_hours(count.missing)}"
+    expect report.json_at("items.{row}.pending") == "{in_hours(count.pending)}"
+    row += 1
+  }
+
+  expect report.int_at("items.size") == row
+}
+
+// ## Histories
+
+type Code = Int where 0 <= it <= 3
+
+type Action =
+  | earn(Certificate, Kind, Length)
+  | submit(Certificate, Code, Kind, Length, Day, Ending?)
+  | end(Few, Ending)  // It counts back from the latest submission.
+  | renew(Certificate)
+  | catch_up_and_renew(Certificate, extra: Length)
+  | set_terms(Field, Terms, is_now: Bool)
+  | wait_for_deadline(Certificate, is_past: Bool)
+
+type Actions = List<Action> where it.size <= 24
+
+// Submits a course that's new, and has it credited in full.
+fn World.earn(edit self, certificate: Certificate, kind: Kind, length: Int) {
+  position = @submit(certificate, 100 + @model.entries.size, kind, length, :first) else return
+  @end(position, :credit)
+}
+
+fn World.perform(edit self, action: Action) {
+  match action {
+    :earn(certificate, kind, length) => @earn(certificate, kind, length)
+    :submit(certificate, code, kind, length, day, then) => {
+      position = @submit(certificate, code, kind, length, day) else return
+      if then is some(ending) { @end(position, ending) }
+    }
+    :end(back, ending) => if @model.entries.size > 0 {
+      @end(@model.entries.size - 1 - back % @model.entries.size, ending)
+    }
+    :renew(certificate) => @renew(certificate)
+
+    // Chance alone would seldom reach a third cycle.
+    :catch_up_and_renew(certificate, extra) => {
+      @earn(certificate, :live, @model.count(@model.open[Int(certificate)]).missing + extra)
+      @renew(certificate)
+    }
+    :set_terms(field, terms, is_now) => @set_terms(field, terms, is_now)
+    :wait_for_deadline(certificate, is_past) =>
+      @wait_until(@date(certificate, if is_past { :after_last } else { :last }))
+  }
+}
+
+fn play(nursing: Terms, law: Terms, actions: [Action]) {
   with_server(() => {
-    (ann, rex) = (add_person("ann"), add_person("rex", "reviewer"))
-    program = add_program(with_rules: terms.rules())
-    var model = Model { year: 2024, terms, next_terms: terms }
-    var cycle = first_cycle(ann, program, "2024-04-01")
-
+    var world = World.new([nursing, law])
     for action in actions {
-      match action {
-        :submit(course, outcome) => {
-          reply = office.submit(
-            ann,
-            cycle,
-            "C{course.code}",
-            Hours.units(course.length * 100),
-            course.kind.name,
-            "{model.year}-06-01",
-          )
-          is_repeat = model.entries.any(
-            entry => entry.course.code == course.code and entry.outcome != :rejected
-          )
-          expect reply.status()
-            == if not model.has_begun() { 400 } else if is_repeat { 409 } else { 201 }
-          if reply.status() == 201 {
-            id = reply.int_at("id")
-            if outcome == :credited { expect office.credit(rex, id).status() == 200 }
-            if outcome == :rejected { expect office.reject(rex, id).status() == 200 }
-            model.entries.push(Entry { id, course, year: model.year, outcome })
-          }
-        }
-        :credit_the_rest => for edit entry in model.entries {
-          if entry.outcome == :undecided {
-            expect office.credit(rex, entry.id).status() == 200
-            entry.outcome = :credited
-          }
-        }
-        :renew => {
-          (missing, surplus) = model.count()
-          is_due = missing == 0
-            and model.has_begun()
-            and model.entries.all(entry => entry.outcome != :undecided)
-          reply = office.renew(ann.client, cycle)
-          expect reply.status() == if is_due { 201 } else { 409 }
-          if is_due {
-            cycle = reply.int_at("next.id")
-            model = Model {
-              ..model,
-              year: model.year + 1,
-              terms: model.next_terms,
-              carried: surplus,
-            }
-          }
-        }
-        :set_terms(new, is_now) => {
-          expect office.change_program(admin(), program, new.rules(), is_now).status() == 200
-          model.next_terms = new
-          if is_now and not model.has_ended() { model.terms = new }
-        }
-      }
-
-      (short_by, carryover) = model.count()
-      standing = ann.client.get("/cycles/{cycle}/standing")
-      expect standing.json_at("short_by") == "{short_by}.00"
-      expect standing.json_at("carryover") == "{carryover}.00"
-
-      report = rex.client.get("/shortfalls?within_days=999&include_overdue=true")
-      expect report.int_at("items.size") == if short_by > 0 { 1 } else { 0 }
-      if short_by > 0 { expect report.json_at("items.0.short_by") == "{short_by}.00" }
+      world.perform(action)
+      world.compare()
     }
   })
+}
+
+test "the server agrees with a plain model" (nursing: Terms, law: Terms, actions: Actions) {
+  set_time_limit(5m)
+  play(nursing, law, actions)
+}
+
+// Generated histories seldom reach this.
+test "the server agrees with the model when a category that's in use is dropped" {
+  terms = Terms { required: 5, limit: 2, self_study_cap: 2, online_cap: 3, months: 2 }
+  drop_online = Action.set_terms(:nursing, Terms { ..terms, online_cap: none }, is_now: true)
+  ending = each(Ending.credit, Ending.credit_part(1), Ending.reject, Ending.withdraw)
+  play(terms, terms, [
+    :submit(:bos_nursing, 0, :online, 4, :first, none),
+    drop_online,
+    :end(0, ending),
+    drop_online,
+    :wait_for_deadline(:bos_nursing, is_past: true),
+    drop_online,
+    :catch_up_and_renew(:bos_nursing, extra: 3),
+    :submit(:bos_nursing, 1, :online, 1, :today, none),
+  ])
 }
