@@ -87,6 +87,27 @@ test "when two renewals and a submission race, one wins, and no hours are strand
   })
 }
 
+test "when a renewal races a higher requirement, one set of rules judges it" {
+  with_server(() => {
+    (ann, rex, program) = (add_person("ann"), add_person("rex", "reviewer"), add_program())
+    cycle = first_cycle(ann, program)
+    earn(ann, rex, cycle, "A", 35)
+    statuses = simulate(only: [], () => tasks.map_index(2, i => match i {
+      0 => office.renew(ann.client, cycle).status()
+      else => office.change_program(admin(), program, rules(required: 40), true).status()
+    }))
+
+    all = ann.client.get("/cycles")
+    required =
+      List.filled_by(all.int_at("items.size"), i => all.json_at("items.{i}.rules.required_hours"))
+    if statuses == [201, 200] {
+      expect required == ["30.00", "40.00"]
+    } else {
+      expect statuses == [409, 200] and required == ["40.00"]
+    }
+  })
+}
+
 test "a renewal is saved whole or not at all, whatever fails" {
   with_server(() => {
     (ann, rex) = (add_person("ann"), add_person("rex", "reviewer"))
