@@ -23,7 +23,8 @@ release to out/.
 
 That starts a development database. In production, set DATABASE_URL and run the program itself,
 which makes its own tables. HOST and PORT say where it listens, and HOSTS lists its public names.
-Several copies can share a database.
+Several copies can share a database. An upgrade checks the stored rows against its new rules, and
+doesn't start if one was broken by hand, as by a renewal in plain SQL that opened no next cycle.
 
 On a new database, this takes a certificate from issue to renewal:
 
@@ -78,28 +79,55 @@ error has an `error` message, and often a `code` or a `field`. A write that's re
 NOTES.md has the smaller rules, and src/database.stet has the tables.
 
 ## What's proved, checked and tested
-**Proved,** given a cycle's rules, its carried hours, and its credited and pending totals:
+**Proved,** given the cycle, the program and the totals of hours that were read from the database:
 - A category counts for its credited hours or its cap, whichever is less. The shortfall and the
   carryover are worked out from those capped hours, as described above.
 - The carryover is never more than the limit, or than the cycle's own capped hours, so carried hours
   can't roll on. No hour both meets the requirement and carries over.
+- A renewal is judged, and a standing is shown, by that cycle's own requirement, caps, limit and
+  carried hours.
 - A renewal is approved exactly when capped and carried hours meet the requirement, nothing is
-  pending, and the cycle has begun and is still open. The next cycle is opened with the approved
-  carryover.
+  pending, and the cycle has begun and is still open. Only an approved cycle is closed. The same
+  certificate's next cycle then opens the day after its deadline, with the approved carryover.
+- A first cycle starts on the date that was asked for, with nothing carried in. Each cycle opens
+  under the program's rules, and ends the day before its anniversary, or at the end of a month that's
+  too short to have one.
+- The check of a submission passes exactly when its cycle is open and has its category, and it was
+  completed within the cycle's dates and no later than today.
+- The checks for an administrator and for a reviewer each pass exactly that role, and the check for
+  a renewal refuses any other staff. Only the ten functions that src/main.stet lists write to our
+  tables.
 
-It's also proved that the check of a submission passes exactly when its cycle is open and has its
-category, and it was completed within the cycle's dates and no later than today. Loading those rules
-and totals from the database, and saving and showing the answers, are only tested.
+The proofs stop at SQL and JSON. That a statement reads or saves the right rows and values, that
+each route makes the right check, and that a token finds the right account are only tested.
 
-**Checked by the database at every commit:**
-- A renewal has enough hours and the right carryover, worked out again from the submissions. A new
-  cycle's carried hours are those that the last one carried out.
+**Checked by the database at every commit,** whichever program writes, unless it removes the checks:
+- A renewal has enough hours and the right carryover, worked out again from the submissions. It isn't
+  dated before its cycle begins, and leaves nothing pending.
+- A certificate is a professional's, and has exactly one open cycle. Each later cycle begins the day
+  after the last one's deadline, with the hours that it carried out.
+- No cycle is deleted, or has its dates or carried hours changed. A renewed one can't be changed at
+  all, and takes no more submissions.
+- A submission begins as pending, and its cycle, course, category, hours and date never change. Its
+  decision names an account that's a reviewer, and roles don't change. Once it's decided, it can't be
+  changed or deleted.
 - A professional has at most one pending or credited submission for each course key.
-- A decided submission can't be changed or deleted, and a renewed cycle can't be changed.
 
-**Only tested:** who may see and do what; that two spellings of a course get one key; a cycle's
-dates; who is on the shortfall list; changes of rules; and races, crashes and retries. Generated
-histories are compared with a plain model, and a script races two real servers.
+The database can't tell who is writing, so plain SQL can still decide in a real reviewer's name,
+change an open cycle's rules, or make up a course key.
+
+**Only tested:**
+- That one professional learns nothing of another's records. Scenes are played twice, with one
+  person's records changed, and the other has to get the same bytes from every route. That doesn't
+  cover timing, or the gaps between ids (see NOTES.md). A generated test tries each route as each
+  role, and a scene does that for credit and reject, which only work once.
+- That two spellings of a course get one key. That's tried on all of Unicode's dashes, quotation
+  marks, brackets, blanks, invisible characters and changes of case, and on a list of look-alike
+  letters. The server compares courses that were stored under an older key, and the database doesn't.
+- Who is on the shortfall list, when a certificate shows as expired, and changes of rules. Generated
+  histories of three certificates, in which deadlines pass, are compared with a plain model.
+- Races, crashes and retries, in simulations and in a script that races two real servers.
 
 **Left to reviewers:** that a course was really taken, is in the category that's claimed, and isn't
-an earlier one under another name.
+an earlier one under another name. That includes a look-alike that isn't on the list, such as the
+letter O for a zero.
