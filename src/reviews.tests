@@ -94,14 +94,19 @@ test "a decision is final, and only a rejected course may be submitted again" {
 }
 
 test "when a credit, a rejection and a withdrawal race, one wins" {
+  // A credit takes the most statements, so it only wins if it starts first.
+  head_start = each(0ms, 10ms, 30ms)
   with_server(() => {
     (ann, rex, roy) =
       (add_person("ann"), add_person("rex", "reviewer"), add_person("roy", "reviewer"))
     id = office.submit(ann, first_cycle(ann, add_program()), "A").int_at("id")
-    statuses = simulate(only: [], () => tasks.map_index(3, i => match i {
-      0 => office.credit(rex, id).status()
-      1 => office.reject(roy, id).status()
-      else => ann.client.delete("/submissions/{id}").status()
+    statuses = simulate(only: [], () => tasks.map_index(3, i => {
+      if i > 0 and head_start > 0ms { _ = tasks.sleep(head_start) }
+      match i {
+        0 => office.credit(rex, id).status()
+        1 => office.reject(roy, id).status()
+        else => ann.client.delete("/submissions/{id}").status()
+      }
     }))
 
     after = admin().get("/submissions/{id}")
