@@ -95,8 +95,8 @@ NOTES.md has the smaller rules, and src/database.stet has the tables.
 - The check of a submission passes exactly when its cycle is open and has its category, and it was
   completed within the cycle's dates and no later than today.
 - The checks for an administrator and for a reviewer each pass exactly that role, and the check for
-  a renewal refuses any other staff. Only the ten functions that src/main.stet lists write to our
-  tables.
+  a renewal refuses any other staff. Apart from migrations, only the functions that src/main.stet
+  lists write to our tables.
 
 The proofs stop at SQL and JSON. That a statement reads or saves the right rows and values, that
 each route makes the right check, and that a token finds the right account are only tested.
