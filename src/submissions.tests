@@ -74,6 +74,23 @@ test "a course that's stored under an older key is still its holder's, until it'
   })
 }
 
+test "a full cycle of older keys with the longest names doesn't stop the holder's next course" {
+  with_server(() => {
+    (ann, rex, program) = (add_person("ann"), add_person("rex", "reviewer"), add_program())
+    (full, cycle) = (first_cycle(ann, program, "2026-01-01"), first_cycle(ann, program))
+    expect office.refused_by([
+      """
+        insert into submission (cycle_id, holder_id, provider, course_code, course_key, key_version,
+          category, hours, completed_on)
+        select {full}, {ann.id}, repeat('\u{fdfa}', 200), lpad(n::text, 200, '\u{fdfa}'), int4send(n), 0,
+          'live', 5, '2026-02-01'
+        from generate_series(1, 1000) as n
+        """,
+    ]) is none
+    office.earn(ann, rex, cycle, "A", 5)
+  })
+}
+
 test "when a course is submitted three times at once, one is accepted" {
   with_server(() => {
     ann = add_person("ann")
