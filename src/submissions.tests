@@ -74,20 +74,45 @@ test "a course that's stored under an older key is still its holder's, until it'
   })
 }
 
+// This character grows the most when it's normalized.
+fn longest_code(number: Int) -> Text { "\u{fdfa}".repeat(200 - "{number}".size) + "{number}" }
+
+// Stores pending submissions of the longest codes, numbered from 1, under an older key.
+fn fill_with_older_keys(cycle_id: Int, count: Int) {
+  expect office.refused_by([
+    """
+      insert into submission (cycle_id, holder_id, provider, course_code, course_key, key_version,
+        category, hours, completed_on)
+      select id, holder_id, 'Acme', lpad(n::text, 200, '\u{fdfa}'), int8send(n), 0, 'live', 5, starts_on
+      from cycle, generate_series(1, {count}::int8) as n where id = {cycle_id} order by n
+      """,
+  ]) is none
+}
+
 test "a full cycle of older keys with the longest names doesn't stop the holder's next course" {
   with_server(() => {
     (ann, rex, program) = (add_person("ann"), add_person("rex", "reviewer"), add_program())
-    (full, cycle) = (first_cycle(ann, program, "2026-01-01"), first_cycle(ann, program))
-    expect office.refused_by([
-      """
-        insert into submission (cycle_id, holder_id, provider, course_code, course_key, key_version,
-          category, hours, completed_on)
-        select {full}, {ann.id}, repeat('\u{fdfa}', 200), lpad(n::text, 200, '\u{fdfa}'), int4send(n), 0,
-          'live', 5, '2026-02-01'
-        from generate_series(1, 1000) as n
-        """,
-    ]) is none
-    office.earn(ann, rex, cycle, "A", 5)
+    fill_with_older_keys(first_cycle(ann, program, "2026-01-01"), max_per_cycle)
+    office.earn(ann, rex, first_cycle(ann, program), "A", 5)
+  })
+}
+
+type CourseCount = Int where 1 <= it <= max_per_cycle
+
+test "however many courses a holder has stored, just those are repeats" (
+  stored: CourseCount,
+  drawn: CourseCount,
+) {
+  set_time_limit(5m)
+  with_server(() => {
+    (ann, rex, program) = (add_person("ann"), add_person("rex", "reviewer"), add_program())
+    fill_with_older_keys(first_cycle(ann, program, "2026-01-01"), stored)
+    cycle = first_cycle(ann, program)
+    for number in [min(drawn, stored), stored] {
+      expect office.submit(ann, cycle, longest_code(number)).text_at("code") == "duplicate_course"
+    }
+
+    office.earn(ann, rex, cycle, longest_code(stored + 1), 5)
   })
 }
 
