@@ -11,7 +11,10 @@ import ./hours { Amount }
 import ./submissions { CourseHours, Status, Submission }
 
 pub fn add_routes(edit router: http.Router<Text>) {
-  router.change("POST /submissions/:id/credit", credit)
+  router.with(
+    submissions.compares_courses,
+    group => group.change("POST /submissions/:id/credit", credit),
+  )
   router.change("POST /submissions/:id/reject", reject)
 }
 

@@ -19,7 +19,7 @@ import ./programs { Category }
 pub fn add_routes(edit router: http.Router<Text>) {
   router.read("GET /submissions", list_submissions)
   router.read("GET /submissions/:id", show_submission)
-  router.change("POST /cycles/:id/submissions", submit)
+  router.with(compares_courses, group => group.change("POST /cycles/:id/submissions", submit))
   router.change("DELETE /submissions/:id", withdraw)
 }
 
@@ -134,18 +134,32 @@ fn duplicate_course() -> error.Error {
   )
 }
 
-data Spelling is Row { provider: Text, course_code: Text }
+// For a route that calls `has_course`. With a time limit of its own, its CPU limit is for each
+// stretch between waits, and not for the whole request.
+pub const compares_courses = http.Options { time_limit: 30s }
+
+data Spelling is Row { id: Int, provider: Text, course_code: Text }
 
 // Returns true if one of the submissions is for the course that has this key. A key that another
 // version made is worked out again. It isn't replaced, since a decided submission can't be changed,
 // and two that are already stored may now have the same one.
 pub fn has_course(edit tx: Tx, among: sql.Rows<Submissions>, course_key: List<u8>) -> Bool {
-  candidates = tx.all<Spelling>("""
-    select provider, course_code from {among}
+  candidates: sql.Rows<Spelling> = """
+    select id, provider, course_code from {among}
     where course_key = {course_key} or key_version <> {courses.key_version}
-    """)
+    """
 
-  candidates.any(stored => courses.key(stored.provider, stored.course_code) == course_key)
+  // A page at a time, so that no stretch is long, and other requests get their turns.
+  var wanted = db.PageRequest { limit: 100 }
+  loop {
+    page = tx.page<Spelling>(candidates, "id", wanted)
+    if page.items.any(stored => courses.key(stored.provider, stored.course_code) == course_key) {
+      return true
+    }
+
+    if page.next is none { return false }
+    wanted.after = page.next
+  }
 }
 
 fn withdraw(caller: SignedIn<Text>, edit tx: Tx, id: Int) {
