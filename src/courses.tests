@@ -41,6 +41,17 @@ test "characters that look alike make one course" {
   expect key(one, "1") == key(other, "1") and key("Acme", one) == key("Acme", other)
 }
 
+test "a trademark sign or a letter's stroke doesn't make a new course" {
+  (one, other) = each(
+    ("Acme", "Acme™"),
+    ("Lodz", "Łódź"),
+    ("Kobenhavn", "København"),
+    ("Da Nang", "Đà Nẵng"),
+    ("שלום", "שָׁלוֹם"),
+  )
+  expect key(one, "1") == key(other, "1") and key("Acme", one) == key("Acme", other)
+}
+
 // Returns every character that has this Unicode property.
 fn chars_that_are(property: Str) -> List<Char> {
   ranges = unicode.property_ranges(property) else panic("that's a property")
