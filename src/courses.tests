@@ -16,6 +16,7 @@ expect key("Acme", "ETH-101") != key("Apex", "ETH-101")
 expect key("Acme A", "B1") != key("Acme", "A B1")
 expect key("Acme", "A&P 1") != key("Acme", "AP 1")
 expect key("Acme", "倫理 1") != key("Acme", "法律 1")
+expect key("Acme", "か") != key("Acme", "が")
 expect key("Acme", "कि") != key("Acme", "का")
 
 test "characters that look alike make one course" {
@@ -74,6 +75,39 @@ test "no invisible character makes a new course, even between digits" {
   for c in chars_that_are("Default_Ignorable_Code_Point") {
     expect key("Ac{c}me", "1{c}01") == key("Acme", "101")
   }
+}
+
+// These are other ways to write characters that count, such as №, Ⓐ, ㈱ and the radical ⼈.
+fn is_spelled_out(c: Char) -> Bool {
+  c is '₨' | '℀' | '℁' | '℃' | '℅' | '℆' | '℉' | '№' | '℡' | '℻' | '⩵' | '⩶' | '゛' | '゜'
+    | '\u{249c}'..='\u{24e9}' | '\u{2e80}'..='\u{2fdf}' | '\u{3190}'..='\u{33ff}' | '\u{fdfc}'
+    | '\u{1ccd6}'..='\u{1ccef}' | '\u{1f110}'..='\u{1f14f}' | '\u{1f190}'
+    | '\u{1f200}'..='\u{1f251}'
+}
+
+test "a symbol makes a new course only if it's a sign that counts, or spells something" {
+  allowed = ("#$%&*+<=>@".char_list() + [' ']).map(sign => key("Acme{sign}", "1"))
+  symbols = chars_that_are("Symbol") + chars_that_are("Punctuation")
+  expect symbols.filter(c => not is_spelled_out(c) and not allowed.has(key("Acme{c}", "1"))) == []
+  for c in symbols.filter(is_spelled_out) {
+    expect key("{c}", "1") == key(unicode.nfkc("{c}"), "1")
+  }
+}
+
+test "no accent makes a new course, in any alphabet that can be written without them" {
+  // The iota subscript is a letter, whose capital is Ι.
+  diacritics = Set.of(chars_that_are("Diacritic").filter(c => c != '\u{345}'))
+  accents = chars_that_are("scx={each("Latin", "Greek", "Cyrillic", "Hebrew", "Arabic")}")
+    .filter(c => unicode.category(c) is :nonspacing_mark and diacritics.has(c))
+  expect not accents.is_empty()
+  expect accents.filter(c => key("A{c}cme", "1{c}01") != key("Acme", "101")) == []
+}
+
+test "each letter of Europe's Latin alphabets, apart from thorn, can be typed in ASCII" {
+  ascii = "abcdefghijklmnopqrstuvwxyz".char_list().map(c => "{c}") + ["ae", "ij", "oe", "ss"]
+  keys = Set.of(ascii.map(letters => key(letters, "1")))
+  letters = chars_that_are("Letter").filter(c => c is 'À'..='ſ')
+  expect letters.filter(c => not keys.has(key("{c}", "1"))) == ['Þ', 'þ']
 }
 
 test "no change of case makes a new course" {
