@@ -32,8 +32,10 @@
   in the cycle, and renew if they're enough. The next cycle takes no submissions until then.
 - A course is its provider and code, ignoring case, accents and invisible characters. Spaces,
   punctuation and symbols are ignored too, apart from `# $ % & * + < = > @`, though they keep two
-  digits apart. A Greek or Cyrillic letter whose capital looks Latin counts as that Latin letter,
-  and digits are the same in every script. A rejected or withdrawn course may be submitted again.
+  digits apart. A symbol that stands for letters, such as № or Ⓐ, counts as those, unless it's a
+  trademark sign. Ł is L, and Œ is OE. A common Greek or Cyrillic letter whose capital looks Latin
+  counts as that Latin letter, and digits are the same in every script. A rejected or withdrawn
+  course may be submitted again.
 - If two spellings of a course were submitted before they counted as one, only one can be credited.
   If both were already credited, both stay.
 - A course that's partly credited, or is over a cap, is used up. Its other hours can't be resubmitted.

@@ -1,9 +1,10 @@
 // What makes two submissions the same course.
 import sha256
+import text_search
 import unicode
 
 // Each stored key has the version that made it. Raise this with any change to how keys are made.
-pub const key_version = 2
+pub const key_version = 3
 
 // Returns a key that's the same for one provider's course, however it's typed.
 pub fn key(provider: Str, code: Str) -> List<u8> {
@@ -15,7 +16,7 @@ pub fn key(provider: Str, code: Str) -> List<u8> {
 // still counts, since 1.11 and 11.1 are different courses.
 fn plain_spelling(typed: Str) -> Text {
   var plain = "", is_after_digit = false, is_after_separator = false
-  for folded in unicode.nfkd(unicode.name_key(unicode.nfkc(typed))).chars {
+  for folded in fold(typed).chars {
     if unicode.is_default_ignorable(folded) or is_accent(folded) { continue }
     c = ascii_twin(folded)
     if not is_significant(c) {
@@ -32,7 +33,26 @@ fn plain_spelling(typed: Str) -> Text {
   plain
 }
 
-fn is_accent(c: Char) -> Bool { c is '\u{300}'..='\u{36f}' }
+// Returns the text in lower case and in plain characters, with any accents that remain split off.
+fn fold(typed: Str) -> Text {
+  // Normalizing would turn a trademark sign into letters.
+  var unmarked = ""
+  for c in typed.chars {
+    unmarked.push_char(if is_trademark_sign(c) { ' ' } else { c })
+  }
+
+  // text_search knows letters like ł and ø, which Unicode doesn't split.
+  unicode.nfkd(text_search.fold(unicode.name_key(unicode.nfkc(unmarked))))
+}
+
+fn is_trademark_sign(c: Char) -> Bool { c is '™' | '℠' | '\u{1f16a}'..='\u{1f16c}' }
+
+// In other scripts, a mark is part of a word's spelling. So are the two that voice a Japanese kana.
+fn is_accent(c: Char) -> Bool {
+  unicode.category(c) is :nonspacing_mark | :spacing_mark
+    and unicode.script(c) is :common | :inherited | :cyrillic | :hebrew | :arabic
+    and c is not '\u{3099}' | '\u{309a}'
+}
 
 // Everything else is a separator. This lists what counts, because Unicode has hundreds of dashes,
 // apostrophes, dots and blanks, and one that was missed would let a course in twice. Some of those
@@ -55,7 +75,7 @@ fn ascii_twin(c: Char) -> Char {
     '\u{441}' => 'c'
     '\u{3b5}' | '\u{435}' => 'e'
     '\u{3b7}' | '\u{43d}' => 'h'
-    '\u{3b9}' | '\u{456}' | '\u{4cf}' | '\u{131}' => 'i'
+    '\u{3b9}' | '\u{456}' | '\u{4cf}' => 'i'
     '\u{3f3}' | '\u{458}' => 'j'
     '\u{3ba}' | '\u{43a}' => 'k'
     '\u{3bc}' | '\u{43c}' => 'm'

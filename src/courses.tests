@@ -34,6 +34,7 @@ test "characters that look alike make one course" {
     ("C++", "C\u{2795}\u{2795}"),
     ("A*", "A\u{2217}"),
     ("École", "ECOLE"),
+    ("Сергей", "Сергеи"),
     ("IŞIK İPEK", "Işık ipek"),
     ("ABEZHIKMNOPTYXJ", "ΑΒΕΖΗΙΚΜΝΟΡΤΥΧͿ"),    // Greek
     ("ABEKMHOPCTXSIIJY", "АВЕКМНОРСТХЅІӀЈҮ"),  // Cyrillic
@@ -135,5 +136,5 @@ test "keys are made as they were when this version was first stored" {
   var sample = ""
   for code in 0..0x3100 { sample.push_char(Char.of(u32(code)) else continue) }
   expect (key_version, unicode.version, codec.hex(key(sample, "1.2")))
-    == (2, "17.0.0", "2902c874480730215a1fe67dcb8d6245f260408351bb728230216f7a81d2f82f")
+    == (3, "17.0.0", "05335d2412115572cbec1189bda0e5bac3be6b3ede087bfca959e9c311ad064c")
 }
