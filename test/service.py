@@ -23,7 +23,7 @@ def call(token, method, path, body=None, copy=0):
         headers={"authorization": f"Bearer {token}", "content-type": "application/json"},
     )
     try:
-        reply = http.open(request, timeout=60)
+        reply = http.open(request, timeout=330)
     except urllib.error.HTTPError as refusal:
         reply = refusal
     with reply:
