@@ -1,10 +1,12 @@
 #!/usr/bin/env python3
 """Applies new rules to a large program's current cycles while the office is at work."""
 import itertools
+import os
+import subprocess
 import time
 from concurrent.futures import ThreadPoolExecutor
 
-from service import ADMIN, CATEGORIES, YESTERDAY, add_person, ok, with_two_servers
+from service import ADMIN, CATEGORIES, YESTERDAY, add_person, call, ok, with_two_servers
 
 # With the most categories, this many take seconds to change, as 30,000 with a few would.
 CERTIFICATES = 6000
@@ -40,19 +42,67 @@ def submit(token, cycle):
     return ok(token, "POST", f"/cycles/{cycle}/submissions", course, copy=number)["id"]
 
 
+def copy_first_certificate():
+    """Fills the program by SQL, since issuing each certificate would take most of a minute."""
+    statement = f"""
+        with added as (
+          insert into certificate (number, holder_id, program_id)
+          select 'Copy ' || n, holder_id, program_id
+          from certificate, generate_series(2, {CERTIFICATES}) as n returning id)
+        insert into cycle (certificate_id, holder_id, number, starts_on, ends_on, carried_in,
+          required_hours, carryover_limit, category_caps)
+        select added.id, holder_id, 1, starts_on, ends_on, 0, required_hours, carryover_limit,
+          category_caps
+        from added, cycle;
+        analyze certificate, cycle"""
+    subprocess.run(["psql", "-qc", statement, os.environ["DATABASE_URL"]], check=True)
+
+
+def open_cycles():
+    after = ""
+    while after is not None:
+        page = ok(ADMIN, "GET", f"/cycles?after={after}")
+        yield from (cycle for cycle in page["items"] if not cycle["renewed_on"])
+        after = page.get("next")
+
+
 def check():
     holder, ann = add_person("Ann", "professional")
+    _, rex = add_person("Rex", "reviewer")
     program = ok(ADMIN, "POST", "/programs", {"name": "P", **terms(8)})["id"]
-    cycles = [issue(holder, program) for _ in range(CERTIFICATES)]
+    issue(holder, program)
+    copy_first_certificate()
+    unused = [cycle["id"] for cycle in open_cycles()]
 
-    with ThreadPoolExecutor(1) as pool:
+    def decide(decision):
+        ok(rex, "POST", f"/submissions/{submit(ann, unused.pop())}/{decision}", {"note": "Seen."})
+
+    def withdraw():
+        assert call(ann, "DELETE", f"/submissions/{submit(ann, unused.pop())}", copy=1)[0] == 204
+
+    # Each kind has its own thread, so one that waits for the change doesn't stop the others.
+    writes = [
+        lambda: decide("credit"),
+        lambda: decide("reject"),
+        withdraw,
+        lambda: ok(ann, "POST", f"/cycles/{unused.pop()}/renew", copy=1),
+        lambda: issue(holder, program),
+    ]
+
+    def repeat(write):
+        while not change.done():
+            write()
+            time.sleep(0.5)
+
+    with ThreadPoolExecutor(1 + len(writes)) as pool:
         body = {**terms(9), "apply_to_current_cycles": True}
         change = pool.submit(ok, ADMIN, "PUT", f"/programs/{program}", body)
-        while not change.done():
-            submit(ann, cycles.pop())
-            time.sleep(0.1)
+        list(pool.map(repeat, writes))
 
-    assert ok(ann, "GET", f"/cycles/{cycles[0]}")["rules"] == change.result()["rules"]
+    # No cycle is missed, even one that opened during the change.
+    new_rules = change.result()["rules"]
+    is_changed = [cycle["rules"] == new_rules for cycle in open_cycles()]
+    assert len(is_changed) >= CERTIFICATES and all(is_changed)
 
 
 with_two_servers(check)

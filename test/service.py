@@ -27,7 +27,7 @@ def call(token, method, path, body=None, copy=0):
     except urllib.error.HTTPError as refusal:
         reply = refusal
     with reply:
-        return reply.status, json.load(reply)
+        return reply.status, None if reply.status == 204 else json.load(reply)
 
 
 def ok(*args, **options):
