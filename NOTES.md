@@ -44,6 +44,7 @@
   `apply_to_current_cycles`, new rules also reach the open cycles whose deadline hasn't passed, and
   may change how many of their credited hours count. Their dates and carried hours stay the same.
   It's refused if it would drop a category that one of them has pending or credited hours in.
+  For a large program it can take minutes, and other writes may wait for up to 30 seconds.
 - The shortfall list has each certificate's open cycle, nearest deadline first. Pending hours don't
   reduce a shortfall. Someone who has enough hours but hasn't renewed isn't listed.
 - An account has one role, which doesn't change. Only a professional can hold a certificate.

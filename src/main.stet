@@ -19,6 +19,7 @@ import ./reviews
 import ./shortfalls
 import ./standings
 import ./submissions
+import ./timeouts
 
 // These are the only ways to open or close a cycle, so their claims cover every route.
 claim never uses cycles.insert except [cycles.open]
@@ -65,7 +66,11 @@ fn main() {
     fail config.invalid("ADMIN_TOKEN", "it's under 16 bytes, so it could be guessed")
   }
 
-  http_config = http.Config { max_body: 65_536, staff_role: Int(Role.reviewer) }
+  http_config = http.Config {
+    max_body: 65_536,
+    time_limit: timeouts.request,
+    staff_role: Int(Role.reviewer),
+  }
 
   // Check the settings first, since a migration can't be undone.
   http_config.validate(host)
@@ -73,6 +78,7 @@ fn main() {
   // Transactions behave as if they ran one at a time, across all copies of the server. So what a
   // handler has checked is still true when it commits.
   var opened = db.open_from_settings(db.all_serializable())
+  opened.max_write_pause = timeouts.write_pause
   opened.migrate<database.Migrations>()
 
   cores.each(config.core_count(port), _ => {

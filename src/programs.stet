@@ -10,12 +10,16 @@ import ./access { Administrator, Programs }
 import ./calendar { CycleMonths }
 import ./hours { Amount }
 import ./inputs { Name, Paging }
+import ./timeouts
 
 pub fn add_routes(edit router: http.Router<Text>) {
   router.read("GET /programs", list_programs)
   router.read("GET /programs/:id", show_program)
   router.change("POST /programs", add_program)
-  router.change("PUT /programs/:id", change_program)
+  router.with(
+    http.Options { time_limit: timeouts.rule_change },
+    group => group.change("PUT /programs/:id", change_program),
+  )
 }
 
 // A category has one spelling, so that another can't be used to get around its cap.

@@ -15,6 +15,7 @@ import ./cycles { Cycle }
 import ./hours { Amount }
 import ./inputs { Name, Paging }
 import ./programs { Category }
+import ./timeouts
 
 pub fn add_routes(edit router: http.Router<Text>) {
   router.read("GET /submissions", list_submissions)
@@ -136,7 +137,7 @@ fn duplicate_course() -> error.Error {
 
 // For a route that calls `has_course`. With a time limit of its own, its CPU limit is for each
 // stretch between waits, and not for the whole request.
-pub const compares_courses = http.Options { time_limit: 30s }
+pub const compares_courses = http.Options { time_limit: timeouts.request }
 
 data Spelling is Row { id: Int, provider: Text, course_code: Text }
 
