@@ -12,6 +12,23 @@
 - **May a professional tell how busy the office is?** Ids come from counters that everyone shares, so
   the gaps between their own show how many records were added meanwhile, though not whose they are
   or what's in them. We left that, since hiding it would change every id and each list's order.
+- **Should staff be warned about someone who has enough hours but never renewed?** They aren't on the
+  shortfall list, even when the next cycle's deadline is days away and they have no hours for it.
+  They appear once the old cycle is renewed. Until then, only their expired certificate shows it.
+- **Should a mistake be correctable?** A credit of too many hours is final. So is a certificate's
+  holder, start date or number, and none can be revoked. RN-1 and rn-1 are different numbers.
+- **May an administrator act as a reviewer?** They can't credit hours themselves, but they can make
+  a token for any reviewer and use it. The decision then bears that reviewer's name.
+- **Should courses come from a catalog?** They're typed freely, so ETH-0101 or ETH-1O1 can be
+  credited beside ETH-101, and only a reviewer would notice. And since separators are ignored,
+  "Level I-II" is refused as a repeat of "Level III".
+- **Will anything else write to the database?** We assume not. Plain SQL can decide in a reviewer's
+  name, or change an open cycle's rules. If it drops a category that's in use, that cycle's standing
+  and renewal get 500 until it's put back, and so does a page of the shortfall list that has it.
+- **Will a program have more than about 150,000 certificates?** Applying new rules to that many
+  current cycles held other writes up for 25 seconds on our machine, and with many categories a
+  fifth as many would. Past 30 seconds it's refused with 503 unless the office is idle. To go
+  further, cycles would have to share their rules instead of each having a copy.
 
 ## Rules that must always hold
 1. My certificate renews only when my approved and carried hours meet the requirement.

@@ -79,7 +79,7 @@ error has an `error` message, and often a `code` or a `field`. A write that's re
 NOTES.md has the smaller rules, and src/database.stet has the tables.
 
 ## What's proved, checked and tested
-**Proved,** given the cycle, the program and the totals of hours that were read from the database:
+**Proved,** given today's date, and the cycle, program and totals of hours read from the database:
 - A category counts for its credited hours or its cap, whichever is less. The shortfall and the
   carryover are worked out from those capped hours, as described above.
 - The carryover is never more than the limit, or than the cycle's own capped hours, so carried hours
@@ -94,9 +94,9 @@ NOTES.md has the smaller rules, and src/database.stet has the tables.
   too short to have one.
 - The check of a submission passes exactly when its cycle is open and has its category, and it was
   completed within the cycle's dates and no later than today.
-- The checks for an administrator and for a reviewer each pass exactly that role, and the check for
-  a renewal refuses any other staff. Apart from migrations, only the functions that src/main.stet
-  lists write to our tables.
+- The check for an administrator passes only administrators, and the one for a reviewer only
+  reviewers. The check for a renewal refuses reviewers.
+- Apart from migrations, only the functions that src/main.stet lists write to our tables.
 
 The proofs stop at SQL and JSON. That a statement reads or saves the right rows and values, that
 each route makes the right check, and that a token finds the right account are only tested.
@@ -121,12 +121,15 @@ change an open cycle's rules, or make up a course key.
   person's records changed, and the other has to get the same bytes from every route. That doesn't
   cover timing, or the gaps between ids (see NOTES.md). A generated test tries each route as each
   role, and a scene does that for credit and reject, which only work once.
-- That two spellings of a course get one key. That's tried on all of Unicode's dashes, quotation
-  marks, brackets, blanks, invisible characters and changes of case, and on a list of look-alike
-  letters. The server compares courses that were stored under an older key, and the database doesn't.
-- Who is on the shortfall list, when a certificate shows as expired, and changes of rules. Generated
-  histories of three certificates, in which deadlines pass, are compared with a plain model.
-- Races, crashes and retries, in simulations and in a script that races two real servers.
+- That two spellings of a course get one key. That's tried on all of Unicode's symbols, punctuation,
+  blanks, invisible characters and changes of case, on five alphabets' accents, and on a list of
+  look-alike letters. The server compares courses that were stored under an older key, and the
+  database doesn't.
+- Who is on the shortfall list and the hours that it shows for them, when a certificate shows as
+  expired, and changes of rules. Generated histories of three certificates, in which deadlines pass,
+  are compared with a plain model.
+- Races, crashes and retries, in simulations and in scripts that race two real servers. One changes
+  a large program's rules while the office is at work, and needs psql.
 
 **Left to reviewers:** that a course was really taken, is in the category that's claimed, and isn't
 an earlier one under another name. That includes a look-alike that isn't on the list, such as the
