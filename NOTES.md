@@ -23,8 +23,7 @@ None.
   the day after its open cycle's deadline.
 - The next cycle begins the day after the last one's deadline, whenever the renewal is made.
 - A cycle whose anniversary doesn't exist, such as February 29, runs to the end of that month.
-- Nothing renews by itself. After a deadline, the holder can still submit courses that were completed
-  in the cycle, and renew if they're enough. The next cycle takes no submissions until then.
+- Nothing renews by itself. The next cycle takes no submissions until the last one is renewed.
 - A course is its provider and code, ignoring case, accents and invisible characters. Spaces,
   punctuation and symbols are ignored too, apart from `# $ % & * + < = > @`, though they keep two
   digits apart. A symbol that stands for letters, such as № or Ⓐ, counts as those, unless it's a
@@ -53,6 +52,3 @@ None.
   this rule keep working.
 - An account has one role, which doesn't change. Only a professional can hold a certificate.
 - The first administrator signs in only by ADMIN_TOKEN, which has at least 16 bytes.
-- Hours have two decimal places, and each amount is at most 10,000. A cycle lasts up to 1,200 months
-  and has up to 1,000 submissions. A program has up to 100 categories, each named with up to 40
-  lower-case letters, digits and underscores. Other names have up to 200 characters, and notes 2,000.

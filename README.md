@@ -78,6 +78,28 @@ error has an `error` message, and often a `code` or a `field`. A write that's re
 `Idempotency-Key` header is done once, except that each request for a token makes a new one.
 NOTES.md has the smaller rules, and src/database.stet has the tables.
 
+## Limits
+- **A course counts once for each professional,** across all of their certificates.
+- **There's no catalog of courses.** Separators are ignored, so "Level I-II" is refused as a repeat of
+  "Level III". If your course really is different, add a word to its code, and the reviewer judges it.
+- **A missed deadline has no grace period.** You can still submit courses that were completed in the
+  cycle, and renew if they're enough, but a later course can't make up a shortfall. An administrator
+  can issue a new certificate.
+- **Renewing early closes the cycle,** so a course taken in the rest of its dates counts for nothing.
+- **A certificate's holder, start date and number can't be changed,** and it can't be revoked.
+- **Ids come from counters that everyone shares.** The gaps between your own show how many records
+  were added meanwhile, though not whose they are or what's in them.
+- **Administrators are trusted with reviewers' tokens.** One can make a token for any reviewer, and
+  what's done with it bears that reviewer's name.
+- **Nothing else may write to the database.** If plain SQL drops a category that's in use, that cycle's
+  standing and renewal get 500 until it's put back, and so does a page of a list that has it.
+- **A program can have about 150,000 certificates,** or a fifth as many if it has many categories.
+  Applying new rules to that many current cycles held other writes up for 25 seconds on our machine.
+  Past 30 seconds it's refused with 503, unless the office is idle.
+- Hours have two decimal places, and each amount is at most 10,000. A cycle lasts up to 1,200 months
+  and has up to 1,000 submissions. A program has up to 100 categories, each named with up to 40
+  lower-case letters, digits and underscores. Other names have up to 200 characters, and notes 2,000.
+
 ## What's proved, checked and tested
 **Proved,** given today's date, and the cycle, program and totals of hours read from the database:
 - A category counts for its credited hours or its cap, whichever is less. The shortfall and the
@@ -119,7 +141,7 @@ change an open cycle's rules, or make up a course key.
 **Only tested:**
 - That one professional learns nothing of another's records. Scenes are played twice, with one
   person's records changed, and the other has to get the same bytes from every route. That doesn't
-  cover timing, or the gaps between ids (see NOTES.md). A generated test tries each route as each
+  cover timing, or the gaps between ids (see Limits). A generated test tries each route as each
   role, and a scene does that for credit and reject, which only work once.
 - That two spellings of a course get one key. That's tried on all of Unicode's symbols, punctuation,
   blanks, invisible characters and changes of case, on five alphabets' accents, and on a list of

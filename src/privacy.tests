@@ -84,7 +84,7 @@ test "Bo can't tell whether Ann's submission is still pending" {
   })
 }
 
-// Ids come from counters that everyone shares, so each world adds one cycle (see NOTES.md).
+// Ids come from counters that everyone shares, so each world adds one cycle (see README.md).
 test "Bo can't tell whether Ann renewed, or was issued another certificate" {
   set_time_limit(5m)
   two_worlds.run(with_server, worlds => {
