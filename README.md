@@ -2,7 +2,8 @@
 
 An HTTP service on Postgres. Professionals submit course hours, reviewers credit or reject them, and
 a certificate renews when its cycle has enough. Administrators set each program's required hours,
-category caps and carryover limit. Staff can list who is near a deadline and still short.
+category caps and carryover limit. Staff can list who is near a deadline and still short, and who has
+the hours but hasn't renewed.
 
 ## How hours are counted
 1. **Caps come first.** Credited hours above a category's cap count toward nothing.
@@ -70,6 +71,7 @@ records, while a professional gets 404 for anyone else's. A field with `?` is op
 | `POST /submissions/:id/reject` | Reviewer | `note` |
 | `POST /cycles/:id/renew` | Holder, administrator | |
 | `GET /shortfalls` | Staff | `within_days?` (90), `include_overdue?` (false) |
+| `GET /unrenewed` | Staff | `within_days?` (90). Overdue cycles are always included |
 | `GET /healthz` | No token needed | |
 
 `rules.category_caps` lists every category that's accepted, with null for one that has no cap. A

@@ -41,6 +41,7 @@ fn set_up_professional(name: Str) -> Customer {
       "/submissions/:id/credit",
       "/submissions/:id/reject",
       "/shortfalls",
+      "/unrenewed",
     ],
     never_changes: [
       ([holder.client, reviewer.client], "select program::text from program"),

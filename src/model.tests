@@ -292,19 +292,21 @@ fn World.compare(self) {
     }
   }
 
-  @compare_shortfalls(within_days: 30, include_overdue: false)
-  @compare_shortfalls(within_days: 999, include_overdue: true)
+  @compare_list("/shortfalls?within_days=30", (days, is_short) => is_short and 0 <= days <= 30)
+  @compare_list(
+    "/shortfalls?within_days=999&include_overdue=true",
+    (days, is_short) => is_short and days <= 999,
+  )
+  @compare_list("/unrenewed?within_days=30", (days, is_short) => not is_short and days <= 30)
 }
 
-fn World.compare_shortfalls(self, within_days: Int, include_overdue: Bool) {
-  report =
-    @rex.client.get("/shortfalls?within_days={within_days}&include_overdue={include_overdue}")
+// `is_listed` is given a cycle's days left, and whether it's short.
+fn World.compare_list(self, path: Str, is_listed: fn(Int, Bool) -> Bool) {
+  report = @rex.client.get(path)
   var row = 0
   for cycle in @model.open.sorted_by(each => (each.ends_on, each.id)) {
     (count, days_left) = (@model.count(cycle), time.days_between(@model.today, cycle.ends_on))
-    if count.missing == 0 or days_left > within_days or (days_left < 0 and not include_overdue) {
-      continue
-    }
+    if not is_listed(days_left, count.missing > 0) { continue }
 
     expect report.int_at("items.{row}.cycle_id") == cycle.id
     expect report.int_at("items.{row}.days_left") == days_left

@@ -46,9 +46,8 @@ pub fn rules(required: Int = 30, carryover_limit: Int = 10, self_study_cap: Int 
   "\{\"required_hours\":{required},\"carryover_limit\":{carryover_limit},\"category_caps\":{caps}}"
 }
 
-// Its cycles last a year.
-pub fn add_program(name: Str = "Nursing", with_rules: Str = rules()) -> Int {
-  body = json.object().put("name", name).put("cycle_months", 12).raw("rules", with_rules)
+pub fn add_program(name: Str = "Nursing", with_rules: Str = rules(), months: Int = 12) -> Int {
+  body = json.object().put("name", name).put("cycle_months", months).raw("rules", with_rules)
   admin().post("/programs", body.finish()).int_at("id")
 }
 

@@ -51,3 +51,56 @@ test "the window includes both its ends, and the nearest deadline comes first" {
     expect column(admin().get("/shortfalls?limit=2&after={next}"), "days_left") == "90"
   })
 }
+
+test "someone who has the hours is listed as unrenewed, however late, until they renew" {
+  with_server(() => {
+    (ann, rex) = (add_person("ann"), add_person("rex", "reviewer"))
+    cycle = office.issue(ann, add_program(months: 24), "RN-1", "2023-03-10").int_at("cycle_id")
+    earn(ann, rex, cycle, "A", 34, completed_on: "2024-01-01")
+
+    unrenewed = rex.client.get("/unrenewed")
+    expect column(unrenewed, "certificate_number") == `"RN-1"`
+    expect column(unrenewed, "deadline") == `"2025-03-09"`
+    expect column(unrenewed, "days_left") == "-722" and column(unrenewed, "short_by") == "0.00"
+    expect rex.client.get("/shortfalls?include_overdue=true").int_at("items.size") == 0
+
+    expect office.renew(ann.client, cycle).status() == 201
+    expect rex.client.get("/unrenewed").int_at("items.size") == 0
+    short = rex.client.get("/shortfalls")
+    expect column(short, "days_left") == "8" and column(short, "short_by") == "26.00"
+  })
+}
+
+test "pending hours keep nobody off the unrenewed list, which only staff see" {
+  with_server(() => {
+    (bo, rex) = (add_person("bo"), add_person("rex", "reviewer"))
+    cycle = first_cycle(bo, add_program(months: 24), "2025-05-31")
+    earn(bo, rex, cycle, "A", 30)
+    _ = office.submit(bo, cycle, "B", 2)
+
+    unrenewed = rex.client.get("/unrenewed")
+    expect column(unrenewed, "days_left") == "90" and column(unrenewed, "pending") == "2.00"
+    expect admin().get("/unrenewed").body == unrenewed.body
+    expect rex.client.get("/unrenewed?within_days=89").int_at("items.size") == 0
+    expect bo.client.get("/unrenewed").status() == 403
+  })
+}
+
+test "the unrenewed list has the shortfall list's order, pages and limits" {
+  with_server(() => {
+    (ann, program) = (add_person("ann"), add_program(with_rules: office.rules(required: 0)))
+    for index, starts_on in ["2026-06-01", "2026-03-02", "0001-01-01", "2026-03-02", "2026-05-31"] {
+      _ = office.issue(ann, program, "N-{index}", starts_on)
+    }
+
+    first = admin().get("/unrenewed?limit=2")
+    expect column(first, "cycle_id") == "3 2"
+    expect column(admin().get("/unrenewed?after={first.text_at("next")}"), "cycle_id") == "4 5"
+    expect column(admin().get("/unrenewed?within_days=36600"), "cycle_id") == "3 2 4 5 1"
+
+    for query in ["within_days=-1", "within_days=36601", "limit=0", "limit=101", "after=x"] {
+      expect admin().get("/unrenewed?{query}").status()
+        == admin().get("/shortfalls?{query}").status()
+    }
+  })
+}
