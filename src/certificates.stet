@@ -81,10 +81,11 @@ fn issue(admin: Administrator, edit tx: Tx, new: NewCertificate) -> Created<Cert
     "isn't a professional",
   )
 
+  // The conflict is with any spelling of the number, by the index `number_is_issued_once`.
   id = tx.execute_one<Int>("""
     insert into {admin.certificates()} (number, holder_id, program_id)
     values ({new.number}, {holder_id}, {new.program_id})
-    on conflict (number) do nothing returning id
+    on conflict do nothing returning id
     """)
     else fail error.conflict("Another certificate has that number.", code: "number_taken")
 

@@ -1,4 +1,5 @@
 import keys
+import tasks
 import server/scenarios
 import ./office { add_person, add_program, admin, rules, with_server }
 
@@ -60,6 +61,43 @@ test "a certificate needs a professional, a program, a new number and real dates
     expect office.issue(ann, program, "N-1").status() == 201
     expect office.issue(ann, program, "N-1").text_at("code") == "number_taken"
     expect rex.client.post("/certificates", "\{}").status() == 403
+  })
+}
+
+test "a number is taken in any case of A to Z, and with any spaces at its ends" {
+  with_server(() => {
+    (ann, bo, program) = (add_person("ann"), add_person("bo"), add_program())
+    for number in ["RN-1", " é-abcdefghijklmnopqrstuvwxyz  "] {
+      expect office.issue(ann, program, number).text_at("number") == number
+    }
+
+    for number in ["rn-1", " RN-1 ", "rN-1   ", "é-ABCDEFGHIJKLMNOPQRSTUVWXYZ"] {
+      expect office.issue(bo, program, number).text_at("code") == "number_taken"
+    }
+
+    // Any other difference makes another number. The last has a Kelvin sign, whose lower case is k.
+    for number in [
+      "RN-01",
+      "RN -1",
+      "RN1",
+      "É-abcdefghijklmnopqrstuvwxyz",
+      "é-abcdefghij\u{212a}lmnopqrstuvwxyz",
+    ] {
+      expect office.issue(bo, program, number).status() == 201
+    }
+  })
+}
+
+test "when spellings of one number are issued at once, one is accepted" {
+  with_server(() => {
+    (ann, program) = (add_person("ann"), add_program())
+    numbers = ["RN-1", "RN-1", "rn-1", " Rn-1 "]
+    statuses = simulate(
+      only: [],
+      () => tasks.map_index(4, i => office.issue(ann, program, numbers[i]).status()),
+    )
+    expect statuses.sorted() == [201, 409, 409, 409]
+    expect admin().get("/certificates").int_at("items.size") == 1
   })
 }
 

@@ -216,5 +216,20 @@ pub Migrations is db.Schema {
       "exists (select 1 from account where id = certificate.holder_id and role = 'professional')",
     ),
     db_rules.on_update("role_is_final", "account", "(new.id, new.role) = (old.id, old.role)"),
+
+    // Numbers that differ only in the case of A to Z, or in spaces at their ends, are one number.
+    // Where several are already stored, the first holds it in the index, and the rest stay as they
+    // are.
+    db.step(
+      "one_spelling_of_a_number",
+      """
+        alter table certificate add has_older_twin boolean not null default false;
+        update certificate set has_older_twin = true where id in (
+          select unnest((array_agg(id order by id))[2:]) from certificate
+          group by lower(btrim(number) collate "C"));
+        create unique index number_is_issued_once on certificate (lower(btrim(number) collate "C"))
+          where not has_older_twin
+        """,
+    ),
   ]
 }

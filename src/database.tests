@@ -33,3 +33,31 @@ test "an upgrade keeps the credits that were given, and gives no more for the sa
     expect office.renew(ann.client, 1).json_at("next.carried_in") == "2.00"
   })
 }
+
+// Ann and Bo were issued three spellings of one number, and Ann has another number too.
+const twin_numbers: Sql = """
+  insert into account (name, role) values ('ann', 'professional'), ('bo', 'professional');
+  insert into program (name, cycle_months, required_hours, carryover_limit, category_caps)
+  values ('Nursing', 12, 0, 10, '\{"live": null}');
+  with issued as (
+    insert into certificate (number, holder_id, program_id)
+    values ('rn-1', 2, 1), ('RN-1', 3, 1), (' RN-1', 3, 1), ('RN-2', 2, 1) returning *)
+  insert into cycle (certificate_id, holder_id, number, starts_on, ends_on, required_hours,
+    carryover_limit, category_caps, carried_in)
+  select id, holder_id, 1, '2027-01-01', '2027-12-31', 0, 10, '\{"live": null}', 0 from issued
+  """
+
+test "an upgrade keeps the spellings of a number that were issued, and issues no more" {
+  test_db.run(main.main, Migrations.steps[..26], inserts: [twin_numbers], () => {
+    (admin, bo) = (office.admin(), office.sign_in("bo", 3))
+    for index, number in ["rn-1", "RN-1", " RN-1", "RN-2"] {
+      stored = admin.get("/certificates/{index + 1}")
+      expect stored.text_at("number") == number
+      expect office.renew(admin, stored.int_at("cycle_id")).status() == 201
+    }
+
+    for number in ["rn-1", "RN-1", "Rn-1 ", "rn-2"] {
+      expect office.issue(bo, 1, number).text_at("code") == "number_taken"
+    }
+  })
+}
