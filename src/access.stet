@@ -195,7 +195,7 @@ pub type Submissions {}
 Submissions is tables.OfMember {
   name = "submission"
   member_column = "holder_id"
-  may_cross = ["reviewer_id"]
+  may_cross = ["reviewer_id", "corrector_id"]
 }
 
 pub Submissions is row_ids.Table {

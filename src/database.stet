@@ -231,5 +231,56 @@ pub Migrations is db.Schema {
           where not has_older_twin
         """,
     ),
+
+    // A submission keeps its own corrections, oldest first, so one update changes its hours and
+    // says why. `corrector_id` repeats the last one's reviewer, since a rule that looked them up
+    // from the JSON would make all decisions take turns. The stored rows all pass the check.
+    db.step(
+      "add_corrections",
+      """
+        alter table submission
+          add corrections jsonb not null default '[]',
+          add corrector_id bigint references account,
+          add check (status <> 'pending' or corrections = '[]') not valid
+        """,
+    ),
+
+    // These take the place of `decision_is_final`. A decided submission can only be updated by
+    // adding one correction, from the hours that it had to those that it now has. A rejected one
+    // had null, which breaks the rule, and so does a correction with no time or note.
+    db_rules.on_update(
+      "decision_is_only_corrected",
+      "submission",
+      """
+        case when old.status = 'pending' then new.corrections = old.corrections else
+          (new.submitted_at, new.reviewer_id, new.decided_at, new.note)
+            is not distinct from (old.submitted_at, old.reviewer_id, old.decided_at, old.note)
+          and old.credited_hours <> coalesce(new.credited_hours, 0)
+          and new.corrections = old.corrections || jsonb_build_object(
+            'from', old.credited_hours, 'to', coalesce(new.credited_hours, 0),
+            'reviewer_id', new.corrector_id,
+            'corrected_at', new.corrections -> -1 ->> 'corrected_at',
+            'note', new.corrections -> -1 ->> 'note')
+          and new.corrections -> -1 ->> 'corrected_at' <> ''
+          and new.corrections -> -1 ->> 'note' <> '' end
+        """,
+    ),
+    db_rules.on_update(
+      "corrected_by_a_reviewer",
+      "submission",
+      """
+        old.status = 'pending'
+          or exists (select 1 from account where id = new.corrector_id and role = 'reviewer')
+        """,
+    ),
+    db_rules.on_update(
+      "corrected_before_renewal",
+      "submission",
+      """
+        old.status = 'pending'
+          or exists (select 1 from cycle where id = new.cycle_id and renewed_on is null)
+        """,
+    ),
+    db_rules.drop("decision_is_final"),
   ]
 }

@@ -30,6 +30,7 @@ test "an upgrade keeps the credits that were given, and gives no more for the sa
     expect office.submit(ann, 1, "Marys").text_at("code") == "duplicate_course"
     expect office.credit(rex, 3).text_at("code") == "duplicate_course"
     expect office.reject(rex, 3).status() == 200
+    expect ann.client.get("/submissions/1").json_at("corrections") == "[]"
     expect office.renew(ann.client, 1).json_at("next.carried_in") == "2.00"
   })
 }

@@ -142,7 +142,7 @@ test "the database refuses to take a credit back, or to hold a course twice" {
     _ = office.submit(ann, cycle, "B")
 
     expect refused_by(["update submission set credited_hours = 1 where id = 1"])
-      == "decision_is_final"
+      == "decision_is_only_corrected"
     expect refused_by(["delete from submission where id = 1"]) == "decision_is_kept"
     expect refused_by([
       "update submission set course_key = (select course_key from submission where id = 1) where id = 2",

@@ -47,9 +47,21 @@ pub data Submission is Row {
   reviewer_id: Int?,
   decided_at: Moment?,
   note: Text?,
+
+  corrections: json.AsText<List<Correction>>,  // The oldest is first.
 }
 
 pub Submission is Json { writes_null = true }
+pub Submission is row_ids.Searchable { skip corrections }
+
+// A reviewer's change to the credited hours.
+pub data Correction is Json {
+  from: Amount,
+  to: Amount,
+  reviewer_id: Int,
+  corrected_at: Moment,
+  note: Text,
+}
 
 data Filter is http.Query { cycle_id: Int? = none, status: Status? = none }
 
