@@ -69,6 +69,7 @@ records, while a professional gets 404 for anyone else's. A field with `?` is op
 | `DELETE /submissions/:id` | Holder | Withdraws one that's pending |
 | `POST /submissions/:id/credit` | Reviewer | `hours?`, if fewer than were submitted, and `note?` |
 | `POST /submissions/:id/reject` | Reviewer | `note` |
+| `POST /submissions/:id/correct` | Reviewer | `hours`, from 0 up to those submitted, and `note` |
 | `POST /cycles/:id/renew` | Holder, administrator | |
 | `GET /shortfalls` | Staff | `within_days?` (90), `include_overdue?` (false) |
 | `GET /unrenewed` | Staff | `within_days?` (90). Overdue cycles are always included |
@@ -78,7 +79,9 @@ records, while a professional gets 404 for anyone else's. A field with `?` is op
 list's reply has up to `limit` (100) `items`, and a `next` to pass as `after` if there are more. An
 error has an `error` message, and often a `code` or a `field`. A write that's repeated with the same
 `Idempotency-Key` header is done once, except that each request for a token makes a new one.
-NOTES.md has the smaller rules, and src/database.stet has the tables.
+
+Every submission shows its `corrections`, oldest first, each with `from`, `to`, `reviewer_id`,
+`corrected_at` and `note`. NOTES.md has the smaller rules, and src/database.stet has the tables.
 
 ## Limits
 - **A course counts once for each professional,** across all of their certificates.
@@ -88,6 +91,8 @@ NOTES.md has the smaller rules, and src/database.stet has the tables.
   cycle, and renew if they're enough, but a later course can't make up a shortfall. An administrator
   can issue a new certificate.
 - **Renewing early closes the cycle,** so a course taken in the rest of its dates counts for nothing.
+- **A credit can be corrected 20 times, and only until its cycle is renewed.** After the twentieth it
+  can't even be canceled. A rejection can't be corrected, but the course can be submitted again.
 - **A certificate's holder, start date and number can't be changed,** and it can't be revoked.
 - **Ids come from counters that everyone shares.** The gaps between your own show how many records
   were added meanwhile, though not whose they are or what's in them.

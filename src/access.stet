@@ -182,6 +182,8 @@ pub fn Administrator.cycles(self) -> sql.Writable<Cycles, sql.Everyone> {
   Cycles.whole().for_staff(@staff)
 }
 
+pub fn Reviewer.cycles(self) -> sql.Rows<Cycles> { all_cycles(@staff) }
+
 pub fn own_cycles(caller: SignedIn<Text>) -> sql.Rows<Cycles> { Cycles.readable(caller.owner()) }
 
 // A holder's rows have the same type as an administrator's here, so one handler serves both.
@@ -219,7 +221,8 @@ pub fn own_submissions(caller: SignedIn<Text>) -> sql.Writable<Submissions> {
 pub fn Administrator.submissions(self) -> sql.Rows<Submissions> { all_submissions(@staff) }
 
 pub fn Reviewer.submissions(self) -> sql.Writable<Submissions, sql.Everyone> {
-  // A decision names its reviewer, whose account isn't the holder's. No request chooses that id.
+  // A decision or a correction names its reviewer, whose account isn't the holder's. No request
+  // chooses that id.
   tables.any_owner_references<Submissions>()
   Submissions.whole().for_staff(@staff)
 }

@@ -35,8 +35,9 @@ claim never uses Db.write except [
   programs.add_program,
   programs.change_program,
   certificates.issue,
-  // This takes a Reviewer.
+  // These take a Reviewer.
   reviews.decide,
+  reviews.correct,
   // These reach the caller's own rows, though an administrator may renew anyone's.
   submissions.submit,
   submissions.withdraw,

@@ -25,7 +25,9 @@ fn set_up_professional(name: Str) -> Customer {
   _ = holder.client.delete("/submissions/{office.submit(holder, current, "{name} 4").int_at("id")}")
 
   ready = first_cycle(holder, program, "2026-04-01")
-  office.earn(holder, reviewer, ready, "{name} 5", 4)
+  mistaken = office.submit(holder, ready, "{name} 5").int_at("id")
+  _ = office.credit(reviewer, mistaken)
+  _ = office.correct(reviewer, mistaken, 4, "{name} left early.")
 
   for path in ["/certificates", "/cycles", "/submissions"] {
     _ = holder.client.get("{path}?after={holder.client.get("{path}?limit=1").text_at("next")}")
@@ -40,6 +42,7 @@ fn set_up_professional(name: Str) -> Customer {
       "POST /certificates",
       "/submissions/:id/credit",
       "/submissions/:id/reject",
+      "/submissions/:id/correct",
       "/shortfalls",
       "/unrenewed",
     ],

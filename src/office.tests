@@ -101,6 +101,11 @@ pub fn reject(reviewer: Person, id: Int) -> Reply {
   reviewer.client.post("/submissions/{id}/reject", `{"note":"No proof of attendance."}`)
 }
 
+pub fn correct(reviewer: Person, id: Int, amount: Hours, note: Str = "Recounted.") -> Reply {
+  body = json.object().put("hours", amount).put("note", note)
+  reviewer.client.post("/submissions/{id}/correct", body.finish())
+}
+
 // Submits a course, and has it credited in full.
 pub fn earn(
   holder: Person,
