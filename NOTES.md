@@ -31,7 +31,8 @@ None.
   counts as that Latin letter, and digits are the same in every script. A rejected or withdrawn
   course may be submitted again.
 - If two spellings of a course were submitted before they counted as one, only one can be credited.
-  If both were already credited, both stay until a reviewer cancels one.
+  If both were already credited, both stay until a reviewer cancels one. Until then either can be
+  corrected down, but raising one gets 409 `duplicate_course`, since rule 4 comes first.
 - A course that's partly credited, or is over a cap, is used up. Its other hours can't be resubmitted.
 - A reviewer can correct a credit in any open cycle, even past its deadline, to anything from 0 up to
   the hours submitted. 0 cancels it: the submission becomes rejected, and frees its course. The first

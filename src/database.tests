@@ -35,6 +35,20 @@ test "an upgrade keeps the credits that were given, and gives no more for the sa
   })
 }
 
+test "a course that was credited twice is only corrected down, until one credit is canceled" {
+  test_db.run(main.main, Migrations.steps[..14], inserts: [first_release_rows], () => {
+    rex = office.sign_in("rex", 3)
+    for id in [1, 2] {
+      expect office.correct(rex, id, 1).status() == 200
+      expect office.correct(rex, id, 1.01).text_at("code") == "duplicate_course"
+    }
+
+    expect office.correct(rex, 1, 0).status() == 200
+    expect office.correct(rex, 2, 5).status() == 200
+    expect office.credit(rex, 3).text_at("code") == "duplicate_course"
+  })
+}
+
 // Ann and Bo were issued three spellings of one number, and Ann has another number too.
 const twin_numbers: Sql = """
   insert into account (name, role) values ('ann', 'professional'), ('bo', 'professional');

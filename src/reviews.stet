@@ -13,12 +13,12 @@ import ./hours { Amount }
 import ./submissions { CourseHours, Status, Submission }
 
 pub fn add_routes(edit router: http.Router<Text>) {
-  router.with(
-    submissions.compares_courses,
-    group => group.change("POST /submissions/:id/credit", credit),
-  )
+  router.with(submissions.compares_courses, group => {
+    group.change("POST /submissions/:id/credit", credit)
+    group.change("POST /submissions/:id/correct", correct)
+  })
+
   router.change("POST /submissions/:id/reject", reject)
-  router.change("POST /submissions/:id/correct", correct)
 }
 
 const max_corrections = 20
@@ -48,11 +48,11 @@ fn check_was_submitted(submission: Submission, credited: Amount) {
 
 // An older version of the key may have let a second spelling of a course be submitted.
 fn refuse_if_already_credited(edit tx: Tx, reviewer: Reviewer, submission: Submission) {
-  credited = reviewer.submissions()
+  others = reviewer.submissions()
     .read_only()
-    .where("holder_id = {submission.holder_id} and status = 'credited'")
+    .where("holder_id = {submission.holder_id} and status = 'credited' and id <> {submission.id}")
   course_key = courses.key(submission.provider, submission.course_code)
-  if submissions.has_course(edit tx, credited, course_key) {
+  if submissions.has_course(edit tx, others, course_key) {
     fail error.conflict("That course is already credited.", code: "duplicate_course")
   }
 }
@@ -125,7 +125,11 @@ fn correct(reviewer: Reviewer, edit tx: Tx, id: Int, given: NewCorrection) -> Su
 
   submission = error.found(tx.find<Submission>(reviewer.submissions(), id))
   cycle = row.required(tx.find<Cycle>(reviewer.cycles(), submission.cycle_id))
-  _ = check_correctable(submission, cycle, given.hours)
+  credited = check_correctable(submission, cycle, given.hours)
+
+  // A course that an older key let be credited twice gets no more, until one of the two is
+  // canceled.
+  if given.hours > credited { refuse_if_already_credited(edit tx, reviewer, submission) }
   save_correction(edit tx, reviewer, id, given)
 }
 
