@@ -50,6 +50,7 @@ data Entry {
   kind: Kind,
   length: Int,
   status: Status,
+  corrections: List<(Int, Int)> = [],  // from and to
 }
 
 fn Entry.is_live(self) -> Bool { @status is :pending | :credited(_) }
@@ -220,6 +221,38 @@ fn World.end(edit self, position: Int, ending: Ending) {
   }
 }
 
+fn World.correct(edit self, position: Int, lessons: Int) {
+  entry = @model.entries[position]
+  reply = office.correct(@rex, entry.id, in_hours(lessons))
+  if entry.status == :withdrawn {
+    expect reply.status() == 404
+    return
+  }
+
+  :credited(had) = entry.status else {
+    expect outcome(reply) == "not_credited"
+    return
+  }
+
+  expected = if not @model.open.any(cycle => cycle.id == entry.cycle_id) {
+    "already_renewed"
+  } else if lessons > entry.length {
+    "more_than_submitted"
+  } else if lessons == had {
+    "unchanged"
+  } else if entry.corrections.size == 20 {
+    "too_many_corrections"
+  } else {
+    "ok"
+  }
+
+  expect outcome(reply) == expected
+  if expected != "ok" { return }
+
+  @model.entries[position].corrections.push((had, lessons))
+  @model.entries[position].status = if lessons == 0 { :rejected } else { :credited(lessons) }
+}
+
 fn World.renew(edit self, certificate: Certificate) {
   cycle = @model.open[Int(certificate)]
   count = @model.count(cycle)
@@ -292,12 +325,28 @@ fn World.compare(self) {
     }
   }
 
+  @compare_submissions()
   @compare_list("/shortfalls?within_days=30", (days, is_short) => is_short and 0 <= days <= 30)
   @compare_list(
     "/shortfalls?within_days=999&include_overdue=true",
     (days, is_short) => is_short and days <= 999,
   )
   @compare_list("/unrenewed?within_days=30", (days, is_short) => not is_short and days <= 30)
+}
+
+// Nothing is ever missing from a submission's corrections, and its hours are the last one's.
+fn World.compare_submissions(self) {
+  listed = @rex.client.get("/submissions")
+  for index, entry in @model.entries.filter(entry => entry.status != :withdrawn) {
+    expect listed.json_at("items.{index}.credited_hours")
+      == if entry.status is :credited(lessons) { "{in_hours(lessons)}" } else { "null" }
+    path = "items.{index}.corrections"
+    expect listed.int_at("{path}.size") == entry.corrections.size
+    for at, correction in entry.corrections {
+      expect listed.json_at("{path}.{at}.from") == "{in_hours(correction.0)}"
+      expect listed.json_at("{path}.{at}.to") == "{in_hours(correction.1)}"
+    }
+  }
 }
 
 // `is_listed` is given a cycle's days left, and whether it's short.
@@ -325,7 +374,8 @@ type Code = Int where 0 <= it <= 3
 type Action =
   | earn(Certificate, Kind, Length)
   | submit(Certificate, Code, Kind, Length, Day, Ending?)
-  | end(Few, Ending)  // It counts back from the latest submission.
+  | end(Few, Ending)       // It counts back from the latest submission.
+  | correct(Few, to: Few)  // So does this.
   | renew(Certificate)
   | catch_up_and_renew(Certificate, extra: Length)
   | set_terms(Field, Terms, is_now: Bool)
@@ -348,6 +398,9 @@ fn World.perform(edit self, action: Action) {
     }
     :end(back, ending) => if @model.entries.size > 0 {
       @end(@model.entries.size - 1 - back % @model.entries.size, ending)
+    }
+    :correct(back, to) => if @model.entries.size > 0 {
+      @correct(@model.entries.size - 1 - back % @model.entries.size, to)
     }
     :renew(certificate) => @renew(certificate)
 
@@ -391,5 +444,17 @@ test "the server agrees with the model when a category that's in use is dropped"
     drop_online,
     :catch_up_and_renew(:bos_nursing, extra: 3),
     :submit(:bos_nursing, 1, :online, 1, :today, none),
+  ])
+}
+
+test "the server agrees with the model on each correction, before a renewal and after it" {
+  terms = Terms { required: 2, limit: 2, self_study_cap: 4, online_cap: none, months: 2 }
+  to = each(0..=6)
+  play(terms, terms, [
+    :submit(:bos_nursing, 0, :self_study, 5, :first, :credit_part(3)),
+    :correct(0, to),
+    :renew(:bos_nursing),
+    :correct(0, 5),
+    :submit(:bos_nursing, 0, :live, 2, :first, :credit),
   ])
 }

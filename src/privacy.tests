@@ -3,6 +3,7 @@
 import keys
 import server/scenarios { Reply, anonymous }
 import server/two_worlds
+import ./hours { Hours }
 import ./office { Person, add_person, add_program, earn, first_cycle, rules, with_server }
 
 with scenarios
@@ -27,6 +28,7 @@ fn Cast.have_bo_try_everything(self, anns_submission: Int) {
   _ = @bo.client.delete("/submissions/{anns_submission}")
   _ = office.credit(@bo, anns_submission, `{"hours":6}`)
   _ = office.reject(@bo, anns_submission)
+  _ = office.correct(@bo, anns_submission, 1)
 
   earn(keyed(@bo), @rex, @bos_cycle, "B", 1)
   _ = @bo.client.get("/cycles/{@bos_cycle}/standing")
@@ -78,6 +80,23 @@ test "Bo can't tell whether Ann's submission is still pending" {
         :rejected => office.reject(cast.rex, id)
         :withdrawn => cast.ann.client.delete("/submissions/{id}")
       },
+    )
+    cast.have_bo_try_everything(id)
+    worlds.also_get(filters)
+  })
+}
+
+test "Bo can't tell whether Ann's credit was corrected" {
+  set_time_limit(5m)
+  amount = each(Hours.units(0), Hours.units(300))
+  two_worlds.run(with_server, worlds => {
+    cast = set_up()
+    id = office.submit(cast.ann, cast.anns_cycle, "B", 7, "self_study").int_at("id")
+    _ = office.credit(cast.rex, id)
+    _ = worlds.secretly(
+      owner: cast.ann.client,
+      outsiders: [cast.bo.client, anonymous()],
+      () => office.correct(cast.rex, id, amount),
     )
     cast.have_bo_try_everything(id)
     worlds.also_get(filters)
