@@ -2,6 +2,7 @@
 import json
 import keys
 import sql
+import tasks
 import server/scenarios { anonymous }
 import server/test_db
 import ./access
@@ -187,6 +188,73 @@ test "a submission takes 20 corrections, and shows the oldest first" {
     expect all_rows() == before
     seen = ann.client.get("/submissions/{id}")
     for n in 1..=20 { expect seen.text_at("corrections.{n - 1}.note") == "Try {n}" }
+  })
+}
+
+// ## Races and retries
+
+test "when a correction and a renewal race, the renewal has the corrected hours or comes first" {
+  // Each wins if it starts far enough ahead.
+  (delayed, delay) = (each(0, 1), each(0ms, 10ms, 60ms))
+  amount = each(0, 4, 35)
+  with_server(() => {
+    (ann, rex) = (add_person("ann"), add_person("rex", "reviewer"))
+    cycle = first_cycle(ann, add_program())
+    id = credited(ann, rex, cycle, "A", 40)
+    replies = simulate(only: [], () => tasks.map_index(2, i => {
+      if i == delayed and delay > 0ms { _ = tasks.sleep(delay) }
+      if i == 0 {
+        correct(rex, id, Hours.units(amount * 100))
+      } else {
+        office.renew(ann.client, cycle)
+      }
+    }))
+
+    (correction, renewal) = (replies[0], replies[1])
+    standing = ann.client.get("/cycles/{cycle}/standing")
+    if correction.status() != 200 {
+      expect correction.text_at("code") == "already_renewed"
+      expect standing.json_at("approved") == "40.00"
+        and renewal.json_at("next.carried_in") == "10.00"
+    } else if amount == 35 {
+      expect standing.json_at("approved") == "35.00"
+        and renewal.json_at("next.carried_in") == "5.00"
+    } else {
+      expect standing.json_at("approved") == "{amount}.00"
+        and renewal.text_at("code") == "hours_short"
+    }
+  })
+}
+
+test "when three reviewers correct at once, each starts from the last, and the limit holds" {
+  with_server(() => {
+    ann = add_person("ann")
+    reviewers = ["rex", "roy", "rue"].map(name => add_person(name, "reviewer"))
+    id = credited(ann, reviewers[0], first_cycle(ann, add_program()), "A", 5)
+    for n in 1..=18 { _ = correct(reviewers[0], id, Hours.units(n)) }
+    statuses = simulate(only: [], () => tasks.map_index(3, i => {
+      correct(reviewers[i], id, Hours.units(100 + i)).status()
+    }))
+
+    expect statuses.sorted() == [200, 200, 409]
+    seen = ann.client.get("/submissions/{id}")
+    expect seen.int_at("corrections.size") == 20
+    expect seen.json_at("corrections.19.from") == seen.json_at("corrections.18.to")
+    expect seen.json_at("corrections.19.to") == seen.json_at("credited_hours")
+  })
+}
+
+test "a correction is saved once, whatever fails, and a late retry doesn't undo the next" {
+  with_server(() => {
+    (ann, rex) = (add_person("ann"), add_person("rex", "reviewer"))
+    id = credited(ann, rex, first_cycle(ann, add_program()), "A", 5)
+    retrying = Person { ..rex, client: rex.client.with_header("idempotency-key", "k") }
+    _ = simulate(() => correct(retrying, id, 4))
+    expect correct(retrying, id, 4).int_at("corrections.size") == 1
+
+    expect correct(rex, id, 3).status() == 200 and correct(retrying, id, 4).status() == 200
+    seen = ann.client.get("/submissions/{id}")
+    expect seen.json_at("credited_hours") == "3.00" and seen.int_at("corrections.size") == 2
   })
 }
 

@@ -77,6 +77,11 @@ def check():
     def decide(decision):
         ok(rex, "POST", f"/submissions/{submit(ann, unused.pop())}/{decision}", {"note": "Seen."})
 
+    def correct():
+        path = f"/submissions/{submit(ann, unused.pop())}"
+        ok(rex, "POST", f"{path}/credit", {})
+        ok(rex, "POST", f"{path}/correct", {"hours": 0, "note": "Recounted."}, copy=1)
+
     def withdraw():
         assert call(ann, "DELETE", f"/submissions/{submit(ann, unused.pop())}", copy=1)[0] == 204
 
@@ -84,6 +89,7 @@ def check():
     writes = [
         lambda: decide("credit"),
         lambda: decide("reject"),
+        correct,
         withdraw,
         lambda: ok(ann, "POST", f"/cycles/{unused.pop()}/renew", copy=1),
         lambda: issue(holder, program),

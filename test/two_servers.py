@@ -54,6 +54,7 @@ def check():
     standing = ok(ann, "GET", f"{cycle}/standing")
     assert (standing["approved"], standing["counted"]) == (10_000_000, 10_025)
     assert ok(rex, "GET", "/shortfalls?within_days=36600")["items"] == []
+    assert len(ok(rex, "GET", "/unrenewed?within_days=36600")["items"]) == 1
 
     assert race(ann, f"{cycle}/renew") == [201] + [409] * 7
     assert [each["carried_in"] for each in ok(ann, "GET", "/cycles")["items"]] == [0, 25]
