@@ -1,7 +1,9 @@
 # Notes
 
 ## Open questions for the owner
-None.
+- **May a reviewer raise a credit for a course that an earlier release credited twice?** Any other
+  credit can be raised, but that would break rule 4 further. So it gets 409 `duplicate_course` until
+  one of the two is canceled. Either can be lowered.
 
 ## Rules that must always hold
 1. My certificate renews only when my approved and carried hours meet the requirement.
@@ -31,8 +33,7 @@ None.
   counts as that Latin letter, and digits are the same in every script. A rejected or withdrawn
   course may be submitted again.
 - If two spellings of a course were submitted before they counted as one, only one can be credited.
-  If both were already credited, both stay until a reviewer cancels one. Until then either can be
-  corrected down, but raising one gets 409 `duplicate_course`, since rule 4 comes first.
+  If both were already credited, both stay until a reviewer cancels one, and neither can be raised.
 - A course that's partly credited, or is over a cap, is used up. Its other hours can't be resubmitted.
 - A reviewer can correct a credit in any open cycle, even past its deadline, to anything from 0 up to
   the hours submitted. 0 cancels it: the submission becomes rejected, and frees its course. The first

@@ -1,9 +1,9 @@
 # Continuing Education Renewal Office
 
 An HTTP service on Postgres. Professionals submit course hours, reviewers credit or reject them, and
-a certificate renews when its cycle has enough. Administrators set each program's required hours,
-category caps and carryover limit. Staff can list who is near a deadline and still short, and who has
-the hours but hasn't renewed.
+a certificate renews when its cycle has enough. Until then, a reviewer can correct a credit.
+Administrators set each program's required hours, category caps and carryover limit. Staff can list
+who is near a deadline and still short, and who has the hours but hasn't renewed.
 
 ## How hours are counted
 1. **Caps come first.** Credited hours above a category's cap count toward nothing.
@@ -108,7 +108,7 @@ Every submission shows its `corrections`, oldest first, each with `from`, `to`, 
   lower-case letters, digits and underscores. Other names have up to 200 characters, and notes 2,000.
 
 ## What's proved, checked and tested
-**Proved,** given today's date, and the cycle, program and totals of hours read from the database:
+**Proved,** given today's date, and the rows and totals of hours read from the database:
 - A category counts for its credited hours or its cap, whichever is less. The shortfall and the
   carryover are worked out from those capped hours, as described above.
 - The carryover is never more than the limit, or than the cycle's own capped hours, so carried hours
@@ -123,6 +123,9 @@ Every submission shows its `corrections`, oldest first, each with `from`, `to`, 
   too short to have one.
 - The check of a submission passes exactly when its cycle is open and has its category, and it was
   completed within the cycle's dates and no later than today.
+- The check of a correction passes exactly when the submission has credited hours and fewer than 20
+  corrections, its cycle is open, and the new hours are different and no more than were submitted.
+  The route saves no correction in a renewed cycle, or for more hours than were submitted.
 - The check for an administrator passes only administrators, and the one for a reviewer only
   reviewers. The check for a renewal refuses reviewers.
 - Apart from migrations, only the functions that src/main.stet lists write to our tables.
@@ -139,11 +142,15 @@ each route makes the right check, and that a token finds the right account are o
   all, and takes no more submissions.
 - A submission begins as pending, and its cycle, course, category, hours and date never change. Its
   decision names an account that's a reviewer, and roles don't change. Once it's decided, it can't be
-  changed or deleted.
+  deleted, and only a correction changes it.
+- Credited hours change only in an open cycle, and along with one more correction that has the old and
+  new hours and names a reviewer. The first decision and the earlier corrections stay as they were.
+- No two certificates have spellings of one number, unless one is marked as an older twin. The
+  upgrade marks those that were already stored.
 - A professional has at most one pending or credited submission for each course key.
 
-The database can't tell who is writing, so plain SQL can still decide in a real reviewer's name,
-change an open cycle's rules, or make up a course key.
+The database can't tell who is writing, so plain SQL can still decide or correct in a real
+reviewer's name, change an open cycle's rules, make up a course key, or mark a twin.
 
 **Only tested:**
 - That one professional learns nothing of another's records. Scenes are played twice, with one
@@ -152,13 +159,14 @@ change an open cycle's rules, or make up a course key.
   role, and a scene does that for credit and reject, which only work once.
 - That two spellings of a course get one key. That's tried on all of Unicode's symbols, punctuation,
   blanks, invisible characters and changes of case, on five alphabets' accents, and on a list of
-  look-alike letters. The server compares courses that were stored under an older key, and the
-  database doesn't.
-- Who is on the shortfall list and the hours that it shows for them, when a certificate shows as
-  expired, and changes of rules. Generated histories of three certificates, in which deadlines pass,
-  are compared with a plain model.
-- Races, crashes and retries, in simulations and in scripts that race two real servers. One changes
-  a large program's rules while the office is at work, and needs psql.
+  look-alike letters. The server compares courses that were stored under an older key, also before it
+  raises a credit, and the database doesn't.
+- Who is on the shortfall and unrenewed lists and the hours that they show, that those and the
+  standing follow a correction, when a certificate shows as expired, and changes of rules. Generated
+  histories of three certificates, in which deadlines pass, are compared with a plain model.
+- Races, crashes and retries, in simulations and in scripts that race two real servers. Both race a
+  correction against a renewal. One script changes a large program's rules while the office is at
+  work, and needs psql.
 
 **Left to reviewers:** that a course was really taken, is in the category that's claimed, and isn't
 an earlier one under another name. That includes a look-alike that isn't on the list, such as the
