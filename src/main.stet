@@ -26,6 +26,9 @@ claim never uses cycles.insert except [cycles.open]
 claim never uses cycles.open except [certificates.issue, renewals.renew]
 claim never uses renewals.close except [renewals.renew]
 
+// This is the only way to correct a credit.
+claim never uses reviews.save_correction except [reviews.correct]
+
 // Nothing else writes to the database. Before you list another, test who may call it.
 claim never uses Db.write except [
   // These take an Administrator.
@@ -37,7 +40,7 @@ claim never uses Db.write except [
   certificates.issue,
   // These take a Reviewer.
   reviews.decide,
-  reviews.correct,
+  reviews.save_correction,
   // These reach the caller's own rows, though an administrator may renew anyone's.
   submissions.submit,
   submissions.withdraw,
