@@ -1,9 +1,9 @@
 # Notes
 
 ## Open questions for the owner
-- **May a reviewer raise a credit for a course that an earlier release credited twice?** Any other
-  credit can be raised, but that would break rule 4 further. So it gets 409 `duplicate_course` until
-  one of the two is canceled. Either can be lowered.
+- **May an extension run past the end of the next cycle?** It can today, if the program's cycles are
+  under 12 months. Renewing then gives the certificate the next cycle's deadline, which is earlier
+  than the extended one and may have passed. Rule 11 is taken to be about each cycle's own deadline.
 
 ## Rules that must always hold
 1. My certificate renews only when my approved and carried hours meet the requirement.
@@ -19,11 +19,18 @@
    `/shortfalls` with `include_overdue`.
 9. My certificate renews only on my hours as corrected, even when the correction and the renewal
    arrive together.
+10. Make-up hours only fill my shortfall. They never add to the hours that I carry, and no course
+    counts in both cycles.
+11. My deadline moves only by an administrator's extension that I can see. It never moves earlier,
+    and my later cycles keep their dates.
+12. My certificate renews only when my hours cover my extra hours too, even when the extension and
+    the renewal arrive together.
 
 ## Other rules
 - Days are in UTC. A cycle includes its first and last days, and a certificate shows as expired from
   the day after its open cycle's deadline.
-- The next cycle begins the day after the last one's deadline, whenever the renewal is made.
+- The next cycle begins the day after the last one's `ends_on`, whenever the renewal is made, and has
+  no extension.
 - A cycle whose anniversary doesn't exist, such as February 29, runs to the end of that month.
 - Nothing renews by itself. The next cycle takes no submissions until the last one is renewed.
 - A course is its provider and code, ignoring case, accents and invisible characters. Spaces,
@@ -40,10 +47,26 @@
   decision's reviewer, time and note stay, and no correction is ever changed or removed.
 - A correction is refused with the first of these that applies: `not_credited`, `already_renewed`,
   `more_than_submitted`, `unchanged`, and `too_many_corrections` once the submission has 20.
+- An administrator can extend any open cycle, short or not, even to a date that has passed. Its
+  deadline is its latest extension's `until`, or else `ends_on`. No extension is changed or removed.
+- An extension is refused with the first of these that applies: `already_renewed`, `not_later` if
+  `until` isn't after `ends_on` or is before the deadline, `too_long` if it's more than 365 days after
+  `ends_on`, and `too_many_extensions` once the cycle has 20.
+- The latest extension's extra hours replace any earlier ones, and stay as they were if they're left
+  out or null. They add to that cycle's requirement alone, and carried hours can meet them. The
+  standing's `required` includes them, and the cycle's `rules` don't.
+- A make-up course is one completed after `ends_on`, up to and including the deadline. It's reviewed
+  and corrected like any other, and shares the cycle's caps. The standing's `make_up` is `counted`
+  less what would count without such courses, and the carryover is what it would be without them.
+- Submitting or crediting a make-up while the cycle isn't short gets `not_short`, if no other refusal
+  applies. Withdrawing, rejecting and correcting one don't depend on that.
+- A make-up that's still credited at the renewal is used up, even if it turned out not to be needed.
+  Any other course from those dates can then be submitted in the next cycle.
 - Carried hours have no category, so they use up none of the next cycle's caps.
 - A cycle keeps the rules that it opened under, including the limit on what it carries out. With
-  `apply_to_current_cycles`, new rules also reach the open cycles whose deadline hasn't passed, and
-  may change how many of their credited hours count. Their dates and carried hours stay the same.
+  `apply_to_current_cycles`, new rules also reach the open cycles whose `ends_on` hasn't passed,
+  whatever their deadline, and may change how many of their credited hours count. Their dates,
+  carried hours and extra hours stay the same.
   It's refused if it would drop a category that one of them has pending or credited hours in.
   For a large program it can take minutes, and other writes may wait for up to 30 seconds.
 - The shortfall list has each certificate's open cycle, nearest deadline first. Pending hours don't
