@@ -167,6 +167,7 @@ pub type Cycles {}
 Cycles is tables.OfMember {
   name = "cycle"
   member_column = "holder_id"
+  may_cross = ["extender_id, extender_role"]
 }
 
 pub fn all_cycles(staff: Staff<Text>) -> sql.Rows<Cycles> {
@@ -179,6 +180,9 @@ pub fn visible_cycles(user: MaybeStaff<Text>) -> sql.Rows<Cycles> {
 }
 
 pub fn Administrator.cycles(self) -> sql.Writable<Cycles, sql.Everyone> {
+  // An extension names its administrator, whose account isn't the holder's. No request chooses that
+  // id.
+  tables.any_owner_references<Cycles>()
   Cycles.whole().for_staff(@staff)
 }
 

@@ -1,5 +1,6 @@
 // A certificate's renewal cycles. Each has its own copy of the program's rules.
 import error
+import format { Flat }
 import json { Json }
 import sql { Row }
 import time { Date }
@@ -10,7 +11,7 @@ import server/row_ids
 import server/verbs { Verbs }
 import ./access { Cycles }
 import ./calendar
-import ./hours { Amount }
+import ./hours { Amount, ExtraHours }
 import ./inputs { Paging }
 import ./programs { Program, Rules }
 
@@ -30,10 +31,31 @@ pub data Cycle is Row {
   carried_in: Amount,
   renewed_on: Date?,
   carried_out: Amount?,
+  extensions: json.AsText<List<Extension>>,  // The oldest is first.
 }
 
 pub Cycle is Json { writes_null = true }
-pub Cycle is row_ids.Searchable { skip rules }
+pub Cycle is row_ids.Searchable { skip rules, extensions }
+
+// An administrator's grant of more time. The latest takes the place of those before it.
+pub data Extension is Json {
+  until: Date,
+  extra_hours: ExtraHours,
+  administrator_id: Int,
+  granted_at: Moment,
+  note: Text,
+}
+
+pub fn Cycle.deadline(self) -> Date {
+  spec granted = @extensions.value
+  claim result == if granted.size == 0 { @ends_on } else { granted[granted.size - 1].until }
+
+  @extensions.value.last()?.until else @ends_on
+}
+
+pub data CycleView is Json { cycle: Flat<Cycle>, deadline: Date }
+
+pub fn Cycle.view(self) -> CycleView { CycleView { cycle: Flat(self), deadline: @deadline() } }
 
 pub fn Cycle.check_open(self) {
   if @renewed_on is not none {
@@ -43,14 +65,15 @@ pub fn Cycle.check_open(self) {
 
 data Filter is http.Query { certificate_id: Int? = none }
 
-fn list_cycles(user: MaybeStaff<Text>, filter: Filter, paging: Paging) -> Page<Cycle> {
+fn list_cycles(user: MaybeStaff<Text>, filter: Filter, paging: Paging) -> Page<CycleView> {
   var rows = access.visible_cycles(user)
   if filter.certificate_id is some(id) { rows = rows.where("certificate_id = {id}") }
-  db.page<Cycle>(rows, "id", paging.page())
+  page = db.page<Cycle>(rows, "id", paging.page())
+  Page { items: page.items.map(cycle => cycle.view()), next: page.next }
 }
 
-fn show_cycle(user: MaybeStaff<Text>, id: Int) -> Cycle {
-  error.found(db.find<Cycle>(access.visible_cycles(user), id))
+fn show_cycle(user: MaybeStaff<Text>, id: Int) -> CycleView {
+  error.found(db.find<Cycle>(access.visible_cycles(user), id)).view()
 }
 
 pub data Opening {

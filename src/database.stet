@@ -282,5 +282,56 @@ pub Migrations is db.Schema {
         """,
     ),
     db_rules.drop("decision_is_final"),
+
+    // A cycle keeps its own extensions, oldest first. The other columns repeat the last one's
+    // values, for queries and constraints. A foreign key checks the extender's role, since a rule
+    // with a subquery would slow every change of rules. The stored rows all pass the checks.
+    db.step("index_roles", "alter table account add unique (id, role)"),
+    db.step(
+      "add_extensions",
+      """
+        alter table cycle
+          add extensions jsonb not null default '[]',
+          add extended_until date,
+          add extra_hours numeric(7, 2) not null default 0,
+          add extender_id bigint,
+          add extender_role text not null default 'administrator',
+          add check (extended_until - ends_on between 1 and 365) not valid,
+          add check (extra_hours between 0 and 100) not valid,
+          add check ((extender_id is null) = (extended_until is null)) not valid,
+          add check (extender_role = 'administrator') not valid,
+          add foreign key (extender_id, extender_role) references account (id, role) not valid
+        """,
+    ),
+    db_rules.on_insert(
+      "cycle_begins_unextended",
+      "cycle",
+      "new.extensions = '[]' and new.extended_until is null and new.extra_hours = 0",
+    ),
+
+    // A deadline or extra hours only change along with one more extension that says so.
+    db_rules.on_update(
+      "extension_is_only_added",
+      "cycle",
+      """
+        case when new.extensions = old.extensions then
+          (new.extended_until, new.extra_hours, new.extender_id)
+            is not distinct from (old.extended_until, old.extra_hours, old.extender_id)
+        else
+          new.extensions = old.extensions || jsonb_build_object(
+            'until', new.extensions -> -1 ->> 'until', 'extra_hours', new.extra_hours,
+            'administrator_id', new.extender_id,
+            'granted_at', new.extensions -> -1 ->> 'granted_at',
+            'note', new.extensions -> -1 ->> 'note')
+          and to_date(new.extensions -> -1 ->> 'until', 'YYYY-MM-DD') = new.extended_until
+          and new.extensions -> -1 ->> 'granted_at' <> ''
+          and new.extensions -> -1 ->> 'note' <> '' end
+        """,
+    ),
+    db_rules.on_update(
+      "deadline_never_moves_earlier",
+      "cycle",
+      "coalesce(new.extended_until, new.ends_on) >= coalesce(old.extended_until, old.ends_on)",
+    ),
   ]
 }

@@ -49,6 +49,13 @@ test "a course that was credited twice is only corrected down, until one credit 
   })
 }
 
+test "an upgrade gives a stored cycle no extensions, and its last day as its deadline" {
+  test_db.run(main.main, Migrations.steps[..14], inserts: [first_release_rows], () => {
+    stored = office.sign_in("ann", 2).client.get("/cycles/1")
+    expect stored.text_at("deadline") == "2027-12-31" and stored.json_at("extensions") == "[]"
+  })
+}
+
 // Ann and Bo were issued three spellings of one number, and Ann has another number too.
 const twin_numbers: Sql = """
   insert into account (name, role) values ('ann', 'professional'), ('bo', 'professional');

@@ -8,6 +8,9 @@ pub type Hours = Decimal(2)
 // A course's hours, a requirement, a cap or a limit. The bound is far above any real one.
 pub type Amount = Hours where 0 <= it <= 10_000
 
+// What an extension may add to a cycle's requirement.
+pub type ExtraHours = Amount where it <= 100
+
 pub type Total = Hours where it >= 0
 
 // The hours that reviewers have credited in one category, and its cap if it has one.

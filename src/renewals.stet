@@ -8,7 +8,7 @@ import server/row
 import server/verbs { Verbs }
 import ./access { Renewer }
 import ./calendar
-import ./cycles { Cycle, Opening }
+import ./cycles { Cycle, CycleView, Opening }
 import ./hours { Amount }
 import ./programs { Program }
 import ./standings { Progress }
@@ -52,7 +52,7 @@ fn approve(progress: Progress, today: Date) -> Amount {
   standing.carryover
 }
 
-data Renewal is Json { renewed: Cycle, next: Cycle }
+data Renewal is Json { renewed: CycleView, next: CycleView }
 
 fn renew(renewer: Renewer, edit tx: Tx, id: Int) -> Created<Renewal> {
   // The cycle that's closed is the one that was approved today, with the approved carryover.
@@ -97,7 +97,7 @@ fn renew(renewer: Renewer, edit tx: Tx, id: Int) -> Created<Renewal> {
     carried_in: carryover,
   })
 
-  Created(Renewal { renewed, next })
+  Created(Renewal { renewed: renewed.view(), next: next.view() })
 }
 
 fn close(edit tx: Tx, renewer: Renewer, cycle: Cycle, today: Date, carryover: Amount) -> Cycle {
