@@ -61,6 +61,8 @@ pub Administrator is verbs.Caller<Text> {
   }
 }
 
+pub fn Administrator.id(self) -> Int { account_id(@staff.id) }
+
 // An administrator isn't one, so whoever sets the rules doesn't also credit the hours.
 pub check Reviewer { staff: Staff<Text> } where @staff.role == Int(Role.reviewer)
 

@@ -37,7 +37,8 @@ fn with_open_cycle(
 ) -> sql.Rows<Certificate> {
   """
     select certificate.id, certificate.number, certificate.holder_id, certificate.program_id,
-      cycle.id as cycle_id, cycle.ends_on as deadline, cycle.ends_on < {calendar.today()} as is_expired
+      cycle.id as cycle_id, {cycles.deadline_column} as deadline,
+      {cycles.deadline_column} < {calendar.today()} as is_expired
     from {certificates} join {all_cycles} on cycle.certificate_id = certificate.id
     where cycle.renewed_on is null
     """

@@ -53,6 +53,10 @@ pub fn Cycle.deadline(self) -> Date {
   @extensions.value.last()?.until else @ends_on
 }
 
+// The same, for a statement that calls its row `cycle`. It's what `open_cycle_by_extended_deadline`
+// indexes.
+pub const deadline_column: Sql = "coalesce(cycle.extended_until, cycle.ends_on)"
+
 pub data CycleView is Json { cycle: Flat<Cycle>, deadline: Date }
 
 pub fn Cycle.view(self) -> CycleView { CycleView { cycle: Flat(self), deadline: @deadline() } }

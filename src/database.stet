@@ -319,11 +319,10 @@ pub Migrations is db.Schema {
             is not distinct from (old.extended_until, old.extra_hours, old.extender_id)
         else
           new.extensions = old.extensions || jsonb_build_object(
-            'until', new.extensions -> -1 ->> 'until', 'extra_hours', new.extra_hours,
+            'until', new.extended_until, 'extra_hours', new.extra_hours,
             'administrator_id', new.extender_id,
             'granted_at', new.extensions -> -1 ->> 'granted_at',
             'note', new.extensions -> -1 ->> 'note')
-          and to_date(new.extensions -> -1 ->> 'until', 'YYYY-MM-DD') = new.extended_until
           and new.extensions -> -1 ->> 'granted_at' <> ''
           and new.extensions -> -1 ->> 'note' <> '' end
         """,
@@ -333,5 +332,13 @@ pub Migrations is db.Schema {
       "cycle",
       "coalesce(new.extended_until, new.ends_on) >= coalesce(old.extended_until, old.ends_on)",
     ),
+    db.step(
+      "index_extended_deadlines",
+      """
+        create index concurrently if not exists open_cycle_by_extended_deadline
+        on cycle (coalesce(extended_until, ends_on), id) where renewed_on is null
+        """,
+    ),
+    db.step("drop_deadline_index", "drop index concurrently if exists open_cycle_by_deadline"),
   ]
 }

@@ -1,7 +1,9 @@
 // Tests of extending a deadline.
+import json
 import keys
 import sql
-import server/scenarios
+import server/scenarios { anonymous }
+import server/test_db
 import ./access { first_administrator_id }
 import ./office { add_person, add_program, admin, first_cycle, refused_by, with_server }
 
@@ -20,6 +22,109 @@ test "a cycle with no extension has its last day as its deadline, wherever it's 
     renewal = office.renew(ann.client, cycle)
     expect renewal.json_at("renewed") == ann.client.get("/cycles/{cycle}").body
     expect renewal.text_at("next.deadline") == "2028-12-31"
+  })
+}
+
+test "an extension moves the deadline but not the cycle's end, and its holder sees who gave it" {
+  with_server(() => {
+    (ann, rex, ada) =
+      (add_person("ann"), add_person("rex", "reviewer"), add_person("ada", "administrator"))
+    cycle = first_cycle(ann, add_program(months: 24), "2025-02-01")
+    office.earn(ann, rex, cycle, "A-1", 28, completed_on: "2027-01-31")
+    expect ann.client.get("/certificates/1").json_at("is_expired") == "true"
+    expect rex.client.get("/shortfalls").int_at("items.size") == 0
+
+    reply = office.extend(cycle, "2027-04-30", by: ada.client)
+    seen = ann.client.get("/cycles/{cycle}")
+    expect reply.status() == 200 and reply.body == seen.body
+    expect seen.text_at("ends_on") == "2027-01-31" and seen.text_at("deadline") == "2027-04-30"
+    expect seen.int_at("extensions.size") == 1
+    expect seen.text_at("extensions.0.until") == "2027-04-30"
+    expect seen.json_at("extensions.0.extra_hours") == "0.00"
+    expect seen.int_at("extensions.0.administrator_id") == ada.id
+    expect seen.text_at("extensions.0.granted_at").starts_with("2027-03-01T09:00")
+    expect seen.text_at("extensions.0.note") == "Was ill."
+
+    certificate = ann.client.get("/certificates/1")
+    expect certificate.text_at("deadline") == "2027-04-30"
+    expect certificate.json_at("is_expired") == "false"
+    short = rex.client.get("/shortfalls")
+    expect short.int_at("items.0.days_left") == 60 and short.json_at("items.0.short_by") == "2.00"
+  })
+}
+
+fn all_cycles() -> List<List<Text?>> { test_db.rows("select cycle::text from cycle order by id") }
+
+test "only an administrator extends, to a later day within a year, and a refusal changes nothing" {
+  with_server(() => {
+    (gus, rex) = (add_person("gus"), add_person("rex", "reviewer"))
+    program = add_program(with_rules: office.rules(required: 0), months: 24)
+    (cycle, renewed) = (first_cycle(gus, program, "2025-02-01"), first_cycle(gus, program))
+    _ = office.renew(gus.client, renewed)
+
+    before = all_cycles()
+    for (client, status) in [(gus.client, 403), (rex.client, 403), (anonymous(), 401)] {
+      expect office.extend(cycle, "2027-04-30", by: client).status() == status
+    }
+
+    for body in [
+      `{"until":"2027-04-30"}`,
+      `{"until":"2027-04-30","note":""}`,
+      `{"until":"2027-04-30","note":"n"}`.replace(`"n"`, json.quote("n".repeat(2001))),
+      `{"until":"2027-04-30","note":"\u0000"}`,
+      `{"until":"2027-04-31","note":"Was ill."}`,
+      `{"note":"Was ill."}`,
+    ] {
+      expect admin().post("/cycles/{cycle}/extend", body).status() == 400
+    }
+
+    for (target, until, status, code) in [
+      (renewed, "2029-01-01", 409, "already_renewed"),
+      (renewed, "2020-01-01", 409, "already_renewed"),
+      (cycle, "2027-01-31", 400, "not_later"),
+      (cycle, "2028-02-01", 400, "too_long"),
+      (cycle, "9999-12-31", 400, "too_long"),
+    ] {
+      reply = office.extend(target, until)
+      expect reply.status() == status and reply.text_at("code") == code
+    }
+
+    expect office.extend(99, "2027-04-30").status() == 404
+    expect all_cycles() == before
+
+    expect office.extend(cycle, "2028-01-31").status() == 200
+    expect office.extend(cycle, "2027-12-31").text_at("code") == "not_later"
+  })
+}
+
+test "a cycle takes 20 extensions, and shows the oldest first" {
+  with_server(() => {
+    ann = add_person("ann")
+    cycle = first_cycle(ann, add_program())
+    for day in 1..=20 {
+      expect office.extend(cycle, "2028-01-{day.zero_pad(2)}").status() == 200
+    }
+
+    before = all_cycles()
+    expect office.extend(cycle, "2028-01-19").text_at("code") == "not_later"
+    expect office.extend(cycle, "2028-12-31").text_at("code") == "too_long"
+    reply = office.extend(cycle, "2028-01-21")
+    expect reply.status() == 409 and reply.text_at("code") == "too_many_extensions"
+    expect all_cycles() == before
+
+    seen = ann.client.get("/cycles/{cycle}")
+    for day in 1..=20 {
+      expect seen.text_at("extensions.{day - 1}.until") == "2028-01-{day.zero_pad(2)}"
+    }
+  })
+}
+
+test "a cycle at either end of the calendar can be extended" {
+  (starts_on, until) = each(("0001-01-01", "0001-06-30"), ("9999-11-01", "9999-12-31"))
+  with_server(() => {
+    cycle = first_cycle(add_person("ann"), add_program(months: 1), starts_on)
+    expect office.extend(cycle, until).text_at("deadline") == until
+    expect admin().get("/certificates/1").text_at("deadline") == until
   })
 }
 

@@ -13,6 +13,7 @@ import ./accounts
 import ./certificates
 import ./cycles
 import ./database
+import ./extensions
 import ./programs
 import ./renewals
 import ./reviews
@@ -29,6 +30,9 @@ claim never uses renewals.close except [renewals.renew]
 // This is the only way to correct a credit.
 claim never uses reviews.save_correction except [reviews.correct]
 
+// This is the only way to extend a deadline.
+claim never uses extensions.save_extension except [extensions.extend]
+
 // Nothing else writes to the database. Before you list another, test who may call it.
 claim never uses Db.write except [
   // These take an Administrator.
@@ -38,6 +42,7 @@ claim never uses Db.write except [
   programs.add_program,
   programs.change_program,
   certificates.issue,
+  extensions.save_extension,
   // These take a Reviewer.
   reviews.decide,
   reviews.save_correction,
@@ -52,6 +57,7 @@ fn add_routes(edit router: http.Router<Text>) {
   programs.add_routes(edit router)
   certificates.add_routes(edit router)
   cycles.add_routes(edit router)
+  extensions.add_routes(edit router)
   submissions.add_routes(edit router)
   reviews.add_routes(edit router)
   standings.add_routes(edit router)

@@ -1,4 +1,5 @@
 // Tests of the whole server, which find each route by themselves.
+import json
 import keys
 import server/access_test { Customer }
 import server/request_search
@@ -28,6 +29,8 @@ fn set_up_professional(name: Str) -> Customer {
   mistaken = office.submit(holder, ready, "{name} 5").int_at("id")
   _ = office.credit(reviewer, mistaken)
   _ = office.correct(reviewer, mistaken, 4, "{name} left early.")
+  extension = json.object().put("until", "2027-04-30").put("note", "{name} was ill.")
+  _ = admin().post("/cycles/{ready}/extend", extension.finish())
 
   for path in ["/certificates", "/cycles", "/submissions"] {
     _ = holder.client.get("{path}?after={holder.client.get("{path}?limit=1").text_at("next")}")
@@ -40,6 +43,7 @@ fn set_up_professional(name: Str) -> Customer {
       "/accounts/*",
       "POST PUT /programs/*",
       "POST /certificates",
+      "/cycles/:id/extend",
       "/submissions/:id/credit",
       "/submissions/:id/reject",
       "/submissions/:id/correct",
@@ -54,6 +58,7 @@ fn set_up_professional(name: Str) -> Customer {
         "select submission::text from submission where status <> 'pending'",
       ),
       ([reviewer.client], "select cycle::text from cycle"),
+      ([holder.client], "select extensions::text from cycle where extensions <> '[]'"),
     ],
   }
 }

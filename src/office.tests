@@ -124,6 +124,11 @@ pub fn renew(client: TestClient, cycle_id: Int) -> Reply {
   client.post("/cycles/{cycle_id}/renew", "")
 }
 
+pub fn extend(cycle_id: Int, until: Str, by: TestClient = admin()) -> Reply {
+  body = json.object().put("until", until).put("note", "Was ill.")
+  by.post("/cycles/{cycle_id}/extend", body.finish())
+}
+
 // Stores a pending submission whose key an older version made, and returns its id.
 pub fn store_with_older_key(cycle_id: Int, code: Str) -> Int {
   with db.Pool = db.new_pool(), db.Db = test_db.of_scene() {

@@ -88,8 +88,8 @@ fn change_program(admin: Administrator, edit tx: Tx, id: Int, change: ProgramCha
   program
 }
 
-// A cycle whose deadline has passed is left alone, since its holder can take no more courses for
-// it.
+// A cycle whose `ends_on` has passed is left alone, since its holder can take no more courses for
+// it, or is catching up under an extension.
 fn apply_to_current_cycles(admin: Administrator, edit tx: Tx, program_id: Int, rules: Rules) {
   current = admin.cycles().where("""
     renewed_on is null and ends_on >= {calendar.today()}

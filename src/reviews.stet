@@ -10,6 +10,7 @@ import ./access { Reviewer }
 import ./courses
 import ./cycles { Cycle }
 import ./hours { Amount }
+import ./inputs { Note }
 import ./submissions { CourseHours, Status, Submission }
 
 pub fn add_routes(edit router: http.Router<Text>) {
@@ -22,8 +23,6 @@ pub fn add_routes(edit router: http.Router<Text>) {
 }
 
 const max_corrections = 20
-
-type Note = Text where 1 <= it.char_count() <= 2000
 
 // If `hours` is left out, all that were submitted are credited.
 data Credit is Json { hours: CourseHours? = none, note: Note? = none }

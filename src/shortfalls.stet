@@ -25,7 +25,7 @@ data Overdue is http.Query { include_overdue: Bool = false }
 
 type Listing = short | not_short
 
-data DueCycle is Row { cycle: Cycle, holder_name: Text, certificate_number: Text }
+data DueCycle is Row { cycle: Cycle, deadline: Date, holder_name: Text, certificate_number: Text }
 
 data Entry is Json {
   holder_id: Int,
@@ -48,7 +48,7 @@ fn list_shortfalls(
 ) -> Page<Entry> {
   today = calendar.today()
   var rows = due_cycles(staff, :short, window, today)
-  if not overdue.include_overdue { rows = rows.where("ends_on >= {today}") }
+  if not overdue.include_overdue { rows = rows.where("deadline >= {today}") }
   page_of(staff, edit tx, rows, today, paging)
 }
 
@@ -68,12 +68,13 @@ fn due_cycles(
 ) -> sql.Rows<DueCycle> {
   comparison: sql.Fragment<Listing> = if listing == :short { ">" } else { "<=" }
   """
-    select cycle.*, account.name as holder_name, certificate.number as certificate_number
+    select cycle.*, {cycles.deadline_column} as deadline,
+      account.name as holder_name, certificate.number as certificate_number
     from {access.all_cycles(staff)}
     join {access.all_certificates(staff)} on certificate.id = cycle.certificate_id
     join {access.all_accounts(staff)} on account.id = cycle.holder_id
     where cycle.renewed_on is null
-      and cycle.ends_on <= {today}::date + {window.within_days}::int
+      and {cycles.deadline_column} <= {today}::date + {window.within_days}::int
       and cycle.required_hours {comparison} cycle.carried_in + (
         select coalesce(sum(by_category.counted), 0) from (
           select least(sum(credited_hours), (cycle.category_caps ->> category)::numeric) as counted
@@ -91,7 +92,7 @@ fn page_of(
   today: Date,
   paging: Paging,
 ) -> Page<Entry> {
-  page = tx.page<DueCycle>(rows, "ends_on, id", paging.page())
+  page = tx.page<DueCycle>(rows, "deadline, id", paging.page())
   progress = standings.progress_of_each(
     edit tx,
     access.all_submissions(staff),
@@ -106,8 +107,8 @@ fn page_of(
       certificate_id: due.cycle.certificate_id,
       certificate_number: due.certificate_number,
       cycle_id: due.cycle.id,
-      deadline: due.cycle.ends_on,
-      days_left: time.days_between(today, due.cycle.ends_on),
+      deadline: due.deadline,
+      days_left: time.days_between(today, due.deadline),
       short_by: progress[index].ledger.standing().short_by,
       pending: progress[index].pending,
     })

@@ -104,3 +104,25 @@ test "the unrenewed list has the shortfall list's order, pages and limits" {
     }
   })
 }
+
+test "both lists go by extended deadlines, for who is on them, their order and their pages" {
+  (list, required) = each(("/shortfalls?include_overdue=true&", 30), ("/unrenewed?", 0))
+  with_server(() => {
+    (ann, program) = (add_person("ann"), add_program(with_rules: office.rules(required)))
+    for (starts_on, until) in [
+      ("2026-01-01", "2027-05-31"),
+      ("2026-01-02", "2027-05-30"),
+      ("2026-01-03", "2027-03-31"),
+      ("2026-01-04", "2027-02-28"),
+    ] {
+      _ = office.extend(first_cycle(ann, program, starts_on), until)
+    }
+
+    _ = first_cycle(ann, program, "2026-04-01")
+    first = admin().get("{list}limit=2")
+    expect column(first, "cycle_id") == "4 3" and column(first, "days_left") == "-1 30"
+    rest = admin().get("{list}after={first.text_at("next")}")
+    expect column(rest, "cycle_id") == "5 2"
+    expect column(rest, "deadline") == `"2027-03-31" "2027-05-30"`
+  })
+}
