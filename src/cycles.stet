@@ -11,7 +11,7 @@ import server/row_ids
 import server/verbs { Verbs }
 import ./access { Cycles }
 import ./calendar
-import ./hours { Amount, ExtraHours }
+import ./hours { Amount, ExtraHours, Total }
 import ./inputs { Paging }
 import ./programs { Program, Rules }
 
@@ -56,6 +56,20 @@ pub fn Cycle.deadline(self) -> Date {
 // The same, for a statement that calls its row `cycle`. It's what `open_cycle_by_extended_deadline`
 // indexes.
 pub const deadline_column: Sql = "coalesce(cycle.extended_until, cycle.ends_on)"
+
+pub fn Cycle.extra_hours(self) -> ExtraHours {
+  spec granted = @extensions.value
+  claim result.units
+    == if granted.size == 0 { 0 } else { granted[granted.size - 1].extra_hours.units }
+
+  @extensions.value.last()?.extra_hours else 0
+}
+
+pub fn Cycle.required(self) -> Total {
+  claim result == @rules.required_hours + @extra_hours()
+
+  @rules.required_hours + @extra_hours()
+}
 
 pub data CycleView is Json { cycle: Flat<Cycle>, deadline: Date }
 

@@ -340,5 +340,21 @@ pub Migrations is db.Schema {
         """,
     ),
     db.step("drop_deadline_index", "drop index concurrently if exists open_cycle_by_deadline"),
+
+    // This takes the place of `renewal_is_earned`, and adds the extra hours.
+    db_rules.on_update(
+      "renewal_is_fully_earned",
+      "cycle",
+      """
+        new.renewed_on is null or new.carried_out = least(
+          new.carryover_limit,
+          (select coalesce(sum(by_category.counted), 0) from (
+            select least(sum(credited_hours), (new.category_caps ->> category)::numeric) as counted
+            from submission where cycle_id = new.id and status = 'credited'
+            group by category) as by_category)
+          - greatest(new.required_hours + new.extra_hours - new.carried_in, 0))
+        """,
+    ),
+    db_rules.drop("renewal_is_earned"),
   ]
 }

@@ -9,6 +9,7 @@ import server/row
 import server/verbs { Verbs }
 import ./access { Administrator }
 import ./cycles { Cycle, CycleView }
+import ./hours { ExtraHours }
 import ./inputs { Note }
 
 pub fn add_routes(edit router: http.Router<Text>) {
@@ -18,7 +19,8 @@ pub fn add_routes(edit router: http.Router<Text>) {
 const max_days = 365
 const max_extensions = 20
 
-data NewExtension is Json { until: Date, note: Note }
+// If `extra_hours` is left out, they stay as they were.
+data NewExtension is Json { until: Date, extra_hours: ExtraHours? = none, note: Note }
 
 fn check_extendable(cycle: Cycle, until: Date) {
   claim succeeds
@@ -56,13 +58,20 @@ fn check_extendable(cycle: Cycle, until: Date) {
 // This and a renewal both read and write the cycle's row. So if they overlap, one is run again.
 fn extend(admin: Administrator, edit tx: Tx, id: Int, given: NewExtension) -> CycleView {
   // Whatever is saved, no renewed cycle is changed, and nobody loses a day.
-  claim before save_extension(_, _, extended, until, _) {
+  claim before save_extension(_, _, extended, until, _, _) {
     extended.renewed_on is none and until >= extended.deadline() and until == given.until
+  }
+
+  // Nobody is given extra hours, or let off them, unless the administrator asked for that.
+  claim before save_extension(_, _, extended, _, extra_hours, _) {
+    given.extra_hours == some(extra_hours)
+      or (given.extra_hours is none and extra_hours == extended.extra_hours())
   }
 
   cycle = error.found(tx.find<Cycle>(admin.cycles(), id))
   check_extendable(cycle, given.until)
-  save_extension(edit tx, admin, cycle, given.until, given.note).view()
+  extra = given.extra_hours else cycle.extra_hours()
+  save_extension(edit tx, admin, cycle, given.until, extra, given.note).view()
 }
 
 fn save_extension(
@@ -70,13 +79,14 @@ fn save_extension(
   admin: Administrator,
   cycle: Cycle,
   until: Date,
+  extra_hours: ExtraHours,
   note: Note,
 ) -> Cycle {
   row.required(tx.execute_one<Cycle>("""
     update {admin.cycles()}
-    set extended_until = {until}, extender_id = {admin.id()},
+    set extended_until = {until}, extra_hours = {extra_hours}, extender_id = {admin.id()},
       extensions = extensions || jsonb_build_object(
-        'until', {until}::date, 'extra_hours', cycle.extra_hours,
+        'until', {until}::date, 'extra_hours', {extra_hours}::numeric,
         'administrator_id', {admin.id()}::bigint, 'granted_at', now(), 'note', {note}::text)
     where id = {cycle.id} returning *
     """))

@@ -74,6 +74,9 @@ test "only an administrator extends, to a later day within a year, and a refusal
       `{"until":"2027-04-30","note":"\u0000"}`,
       `{"until":"2027-04-31","note":"Was ill."}`,
       `{"note":"Was ill."}`,
+      `{"until":"2027-04-30","extra_hours":-0.01,"note":"Was ill."}`,
+      `{"until":"2027-04-30","extra_hours":100.01,"note":"Was ill."}`,
+      `{"until":"2027-04-30","extra_hours":1.001,"note":"Was ill."}`,
     ] {
       expect admin().post("/cycles/{cycle}/extend", body).status() == 400
     }
@@ -125,6 +128,76 @@ test "a cycle at either end of the calendar can be extended" {
     cycle = first_cycle(add_person("ann"), add_program(months: 1), starts_on)
     expect office.extend(cycle, until).text_at("deadline") == until
     expect admin().get("/certificates/1").text_at("deadline") == until
+  })
+}
+
+// ## Extra hours
+
+test "extra hours count for the lists, the renewal and the carryover, in that cycle alone" {
+  with_server(() => {
+    (ann, rex) = (add_person("ann"), add_person("rex", "reviewer"))
+    cycle = first_cycle(ann, add_program(), "2026-04-01")
+    office.earn(ann, rex, cycle, "A", 35)
+    expect office.extend(cycle, "2027-04-30", 5.01).json_at("rules.required_hours") == "30.00"
+    expect ann.client.get("/cycles/{cycle}/standing").json_at("required") == "35.01"
+    expect rex.client.get("/shortfalls").json_at("items.0.short_by") == "0.01"
+    expect rex.client.get("/unrenewed").int_at("items.size") == 0
+    expect office.renew(ann.client, cycle).text_at("code") == "hours_short"
+
+    _ = office.extend(cycle, "2027-04-30", 5)
+    expect rex.client.get("/shortfalls").int_at("items.size") == 0
+    expect rex.client.get("/unrenewed").int_at("items.0.cycle_id") == cycle
+
+    _ = office.extend(cycle, "2027-04-30", 1.5)
+    renewal = office.renew(ann.client, cycle)
+    expect renewal.json_at("renewed.extensions.0.extra_hours") == "5.01"
+    expect renewal.json_at("next.carried_in") == "3.50"
+    expect renewal.text_at("next.starts_on") == "2027-04-01"
+    next = renewal.int_at("next.id")
+    expect ann.client.get("/cycles/{next}/standing").json_at("required") == "30.00"
+  })
+}
+
+test "carried hours can meet extra hours" {
+  with_server(() => {
+    (ann, rex) = (add_person("ann"), add_person("rex", "reviewer"))
+    first = first_cycle(ann, add_program(with_rules: office.rules(required: 4)), "2026-01-01")
+    office.earn(ann, rex, first, "A", 14, completed_on: "2026-06-01")
+    second = office.renew(ann.client, first).int_at("next.id")
+    _ = office.extend(second, "2028-01-31", 5)
+
+    standing = ann.client.get("/cycles/{second}/standing")
+    expect standing.json_at("carried_spent") == "9.00"
+    expect standing.json_at("carried_expiring") == "1.00"
+    expect office.renew(ann.client, second).json_at("next.carried_in") == "0.00"
+  })
+}
+
+test "the most extra hours can be added to the largest requirement" {
+  with_server(() => {
+    cycle = first_cycle(add_person("ann"), add_program(with_rules: office.rules(required: 10_000)))
+    _ = office.extend(cycle, "2028-01-31", 100)
+    expect admin().get("/cycles/{cycle}/standing").json_at("required") == "10100.00"
+    expect admin().get("/shortfalls?within_days=999").json_at("items.0.short_by") == "10100.00"
+  })
+}
+
+test "new rules keep a cycle's extra hours, and don't reach one that's past its end" {
+  with_server(() => {
+    program = add_program(months: 24)
+    eds = first_cycle(add_person("ed"), program, "2025-04-01")
+    _ = office.extend(eds, "2027-06-30", 2)
+    expect admin().get("/shortfalls?within_days=121").int_at("items.0.cycle_id") == eds
+    expect admin().get("/shortfalls?within_days=120").int_at("items.size") == 0
+
+    fays = first_cycle(add_person("fay"), program, "2025-02-01")
+    _ = office.extend(fays, "2027-06-30")
+    _ = office.change_program(admin(), program, office.rules(required: 40), applies_now: true)
+    expect admin().get("/cycles/{eds}/standing").json_at("required") == "42.00"
+    expect admin().get("/cycles/{fays}/standing").json_at("required") == "30.00"
+
+    expect office.extend(eds, "2027-07-31").json_at("extensions.1.extra_hours") == "2.00"
+    expect admin().get("/cycles/{eds}/standing").json_at("required") == "42.00"
   })
 }
 

@@ -18,7 +18,7 @@ pub data CategoryHours is Row { category: Text, approved: Total, cap: Amount? }
 
 // All that a cycle's standing depends on.
 pub data Ledger {
-  required: Amount,
+  required: Total,  // This includes any extra hours.
   carryover_limit: Amount,
   carried_in: Amount,
   categories: List<CategoryHours>,

@@ -124,8 +124,14 @@ pub fn renew(client: TestClient, cycle_id: Int) -> Reply {
   client.post("/cycles/{cycle_id}/renew", "")
 }
 
-pub fn extend(cycle_id: Int, until: Str, by: TestClient = admin()) -> Reply {
-  body = json.object().put("until", until).put("note", "Was ill.")
+pub fn extend(
+  cycle_id: Int,
+  until: Str,
+  extra_hours: Hours? = none,
+  by: TestClient = admin(),
+) -> Reply {
+  var body = json.object().put("until", until).put("note", "Was ill.")
+  if extra_hours is some(extra) { body = body.put("extra_hours", extra) }
   by.post("/cycles/{cycle_id}/extend", body.finish())
 }
 

@@ -26,7 +26,8 @@ fn approve(progress: Progress, today: Date) -> Amount {
     == (judged.renewed_on is none
       and judged.starts_on <= today
       and progress.pending == 0
-      and hours.within_caps(ledger) + judged.carried_in.units >= judged.rules.required_hours.units)
+      and hours.within_caps(ledger) + judged.carried_in.units
+        >= judged.rules.required_hours.units + judged.extra_hours().units)
   claim if succeeds { result == ledger.standing().carryover }
   claim if succeeds {
     result.units <= hours.within_caps(ledger) and result <= judged.rules.carryover_limit

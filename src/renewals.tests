@@ -141,10 +141,10 @@ test "the database refuses a renewal or carried hours that weren't earned" {
     (ann, rex) = (add_person("ann"), add_person("rex", "reviewer"))
     cycle = first_cycle(ann, add_program())
     earn(ann, rex, cycle, "A", 50, "self_study")
-    expect refused_by([close_first(0), open_next(0)]) == "renewal_is_earned"
+    expect refused_by([close_first(0), open_next(0)]) == "renewal_is_fully_earned"
     expect refused_by(["update cycle set carried_in = 30"]) == "renewal_is_final"
     earn(ann, rex, cycle, "B", 25)
-    expect refused_by([close_first(4), open_next(4)]) == "renewal_is_earned"
+    expect refused_by([close_first(4), open_next(4)]) == "renewal_is_fully_earned"
     expect refused_by([close_first(3), open_next(4)]) == "carried_from_the_last_cycle"
     expect refused_by([close_first(3), open_next(3)]) is none
 
@@ -154,6 +154,21 @@ test "the database refuses a renewal or carried hours that weren't earned" {
         values (1, 2, 'Acme', 'C', 'c', 'live', 1, '2027-02-01')
         """,
     ]) == "submission_fits_its_cycle"
+  })
+}
+
+test "the database refuses a renewal or a carryover that leaves out the extra hours" {
+  with_server(() => {
+    (ann, rex) = (add_person("ann"), add_person("rex", "reviewer"))
+    cycle = first_cycle(ann, add_program())
+    earn(ann, rex, cycle, "A", 33)
+    _ = office.extend(cycle, "2028-01-31", 3.01)
+    expect refused_by([close_first(0), open_next(0)]) == "renewal_is_fully_earned"
+    _ = office.extend(cycle, "2028-01-31", 2)
+    expect refused_by([close_first(3), open_next(3)]) == "renewal_is_fully_earned"
+    expect refused_by([close_first(1), open_next(1, starts_on: "2028-02-01")])
+      == "cycle_follows_the_last"
+    expect refused_by([close_first(1), open_next(1)]) is none
   })
 }
 

@@ -75,7 +75,7 @@ fn due_cycles(
     join {access.all_accounts(staff)} on account.id = cycle.holder_id
     where cycle.renewed_on is null
       and {cycles.deadline_column} <= {today}::date + {window.within_days}::int
-      and cycle.required_hours {comparison} cycle.carried_in + (
+      and cycle.required_hours + cycle.extra_hours {comparison} cycle.carried_in + (
         select coalesce(sum(by_category.counted), 0) from (
           select least(sum(credited_hours), (cycle.category_caps ->> category)::numeric) as counted
           from {access.all_submissions(staff)}

@@ -20,8 +20,8 @@ pub type Progress {
   pub readonly ledger: Ledger,
   pub readonly pending: Hours,
 }
-  // Hours are only ever judged by their own cycle's rules and carried hours.
-  claim @ledger.required == @cycle.rules.required_hours
+  // Hours are only ever judged by their own cycle's rules, extra hours and carried hours.
+  claim @ledger.required == @cycle.rules.required_hours + @cycle.extra_hours()
   claim @ledger.carryover_limit == @cycle.rules.carryover_limit
   claim @ledger.carried_in == @cycle.carried_in
   claim every each in @ledger.categories {
@@ -79,7 +79,7 @@ fn progress_from(cycle: Cycle, tallies: [Tally]) -> Progress {
   Progress {
     cycle,
     ledger: Ledger {
-      required: cycle.rules.required_hours,
+      required: cycle.required(),
       carryover_limit: cycle.rules.carryover_limit,
       carried_in: cycle.carried_in,
       categories,
@@ -92,7 +92,7 @@ data CategoryView { category: Text, approved: Hours, cap: Amount?, counted: Hour
 CategoryView is Json { writes_null = true }
 
 data StandingView is Json {
-  required: Amount,
+  required: Total,
   carried_in: Amount,
   standing: Flat<Standing>,
   pending: Hours,
@@ -109,7 +109,8 @@ fn show_standing(user: MaybeStaff<Text>, edit tx: Tx, id: Int) -> StandingView {
 }
 
 fn Progress.view(self) -> StandingView {
-  claim result.required == @cycle.rules.required_hours and result.carried_in == @cycle.carried_in
+  claim result.required == @cycle.rules.required_hours + @cycle.extra_hours()
+  claim result.carried_in == @cycle.carried_in
   claim result.standing.value == @ledger.standing() and result.pending == @pending
   claim result.categories.size == @ledger.categories.size
   claim every index, shown in result.categories {
