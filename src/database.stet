@@ -341,20 +341,41 @@ pub Migrations is db.Schema {
     ),
     db.step("drop_deadline_index", "drop index concurrently if exists open_cycle_by_deadline"),
 
-    // This takes the place of `renewal_is_earned`, and adds the extra hours.
+    // This takes the place of `renewal_is_earned`. All counted hours go toward the requirement,
+    // with its extra hours, but only those completed by `ends_on` toward the carryover.
     db_rules.on_update(
       "renewal_is_fully_earned",
       "cycle",
       """
-        new.renewed_on is null or new.carried_out = least(
-          new.carryover_limit,
-          (select coalesce(sum(by_category.counted), 0) from (
-            select least(sum(credited_hours), (new.category_caps ->> category)::numeric) as counted
+        new.renewed_on is null or (
+          select coalesce(sum(by_category.counted), 0) + new.carried_in
+              >= new.required_hours + new.extra_hours
+            and new.carried_out = least(new.carryover_limit, greatest(0,
+              coalesce(sum(by_category.on_time), 0)
+                - greatest(new.required_hours + new.extra_hours - new.carried_in, 0)))
+          from (
+            select least(sum(credited_hours), (new.category_caps ->> category)::numeric) as counted,
+              least(sum(case when completed_on <= new.ends_on then credited_hours else 0 end),
+                (new.category_caps ->> category)::numeric) as on_time
             from submission where cycle_id = new.id and status = 'credited'
             group by category) as by_category)
-          - greatest(new.required_hours + new.extra_hours - new.carried_in, 0))
         """,
     ),
     db_rules.drop("renewal_is_earned"),
+    db.step("add_make_ups", "alter table submission add is_make_up boolean not null default false"),
+
+    // This takes the place of `submission_fits_its_cycle`.
+    db_rules.on_insert(
+      "submission_fits_its_deadline",
+      "submission",
+      """
+        exists (select 1 from cycle where id = new.cycle_id and renewed_on is null
+          and new.completed_on between starts_on and coalesce(extended_until, ends_on)
+          and new.is_make_up = (new.completed_on > ends_on)
+          and category_caps -> new.category is not null)
+        """,
+    ),
+    db_rules.on_update("make_up_stays_as_sent", "submission", "new.is_make_up = old.is_make_up"),
+    db_rules.drop("submission_fits_its_cycle"),
   ]
 }

@@ -49,10 +49,13 @@ test "a course that was credited twice is only corrected down, until one credit 
   })
 }
 
-test "an upgrade gives a stored cycle no extensions, and its last day as its deadline" {
+test "an upgrade gives a stored cycle no extensions or make-ups, and keeps its deadline" {
   test_db.run(main.main, Migrations.steps[..14], inserts: [first_release_rows], () => {
-    stored = office.sign_in("ann", 2).client.get("/cycles/1")
+    ann = office.sign_in("ann", 2).client
+    stored = ann.get("/cycles/1")
     expect stored.text_at("deadline") == "2027-12-31" and stored.json_at("extensions") == "[]"
+    expect ann.get("/submissions/1").json_at("is_make_up") == "false"
+    expect ann.get("/cycles/1/standing").json_at("make_up") == "0.00"
   })
 }
 

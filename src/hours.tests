@@ -42,3 +42,13 @@ test "carried hours that aren't needed expire" {
 test "a cycle with no courses is short by all that wasn't carried" {
   expect Ledger { ..ledger(live: 0, carried_in: 4), categories: [] }.standing().short_by == 26
 }
+
+test "make-up hours fill a shortfall, within what's left of a cap, and never carry over" {
+  for (on_time, short_by, carryover) in [(20, 2, 0), (23, 0, 0), (27, 0, 3)] {
+    var made_up = ledger(live: Hours.units(on_time * 100), self_study: 11)
+    made_up.categories[1].make_up = 5
+    standing = made_up.standing()
+    expect standing.make_up == 2 and standing.over_cap == 3
+    expect (standing.short_by.units, standing.carryover.units) == (short_by * 100, carryover * 100)
+  }
+}

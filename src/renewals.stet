@@ -30,7 +30,7 @@ fn approve(progress: Progress, today: Date) -> Amount {
         >= judged.rules.required_hours.units + judged.extra_hours().units)
   claim if succeeds { result == ledger.standing().carryover }
   claim if succeeds {
-    result.units <= hours.within_caps(ledger) and result <= judged.rules.carryover_limit
+    result.units <= hours.on_time_within_caps(ledger) and result <= judged.rules.carryover_limit
   }
 
   progress.cycle.check_open()

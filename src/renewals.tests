@@ -148,12 +148,14 @@ test "the database refuses a renewal or carried hours that weren't earned" {
     expect refused_by([close_first(3), open_next(4)]) == "carried_from_the_last_cycle"
     expect refused_by([close_first(3), open_next(3)]) is none
 
-    expect refused_by([
+    // This breaks two rules. The older is named, unless the submission is gone by the commit.
+    late: Sql = """
+      insert into submission (cycle_id, holder_id, provider, course_code, course_key, category, hours, completed_on)
+      values (1, 2, 'Acme', 'C', 'c', 'live', 1, '2027-02-01')
       """
-        insert into submission (cycle_id, holder_id, provider, course_code, course_key, category, hours, completed_on)
-        values (1, 2, 'Acme', 'C', 'c', 'live', 1, '2027-02-01')
-        """,
-    ]) == "submission_fits_its_cycle"
+    expect refused_by([late]) == "renewed_with_none_pending"
+    expect refused_by([late, "delete from submission where status = 'pending'"])
+      == "submission_fits_its_deadline"
   })
 }
 
@@ -169,6 +171,18 @@ test "the database refuses a renewal or a carryover that leaves out the extra ho
     expect refused_by([close_first(1), open_next(1, starts_on: "2028-02-01")])
       == "cycle_follows_the_last"
     expect refused_by([close_first(1), open_next(1)]) is none
+  })
+}
+
+test "the database lets make-up hours meet a requirement, but not carry over" {
+  with_server(() => {
+    (ann, rex) = (add_person("ann"), add_person("rex", "reviewer"))
+    cycle = first_cycle(ann, add_program(), "2026-01-01")
+    earn(ann, rex, cycle, "A", 28, completed_on: "2026-12-31")
+    _ = office.extend(cycle, "2027-01-31")
+    earn(ann, rex, cycle, "B", 5, "self_study", completed_on: "2027-01-01")
+    expect refused_by([close_first(3), open_next(3, "2027-01-01")]) == "renewal_is_fully_earned"
+    expect refused_by([close_first(0), open_next(0, "2027-01-01")]) is none
   })
 }
 

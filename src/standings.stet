@@ -28,7 +28,7 @@ pub type Progress {
     @cycle.rules.category_caps.value.get(each.category) == some(each.cap)
   }
 
-data Tally is Row { cycle_id: Int, category: Text, approved: Total, pending: Total }
+data Tally is Row { cycle_id: Int, category: Text, approved: Total, make_up: Total, pending: Total }
 
 // Returns the progress of each of the cycles, in order.
 pub fn progress_of_each(
@@ -43,6 +43,7 @@ pub fn progress_of_each(
 
   tallies = tx.all<Tally>("""
     select cycle_id, category, coalesce(sum(credited_hours), 0) as approved,
+      coalesce(sum(credited_hours) filter (where is_make_up), 0) as make_up,
       coalesce(sum(hours) filter (where status = 'pending'), 0) as pending
     from {submissions}
     where cycle_id = any({wanted.map(cycle => cycle.id)}) and status <> 'rejected'
@@ -65,13 +66,16 @@ fn progress_from(cycle: Cycle, tallies: [Tally]) -> Progress {
   claim result.pending == its_own.sum(tally => tally.pending)
   claim result.ledger.categories.size == its_own.size
   claim every index, each in result.ledger.categories {
-    each.category == its_own[index].category and each.approved == its_own[index].approved
+    each.category == its_own[index].category
+      and each.approved == its_own[index].approved
+      and each.make_up == its_own[index].make_up
   }
 
   own = tallies.filter(tally => tally.cycle_id == cycle.id)
   categories = own.map(tally => CategoryHours {
     category: tally.category,
     approved: tally.approved,
+    make_up: tally.make_up,
     cap: cycle.rules.category_caps.value.get(tally.category)
       else panic("a submission is in one of its cycle's categories"),
   })

@@ -39,6 +39,7 @@ pub data Submission is Row {
   category: Text,
   hours: Amount,
   completed_on: Date,
+  is_make_up: Bool,  // It was completed after its cycle's `ends_on`, under an extension.
   submitted_at: Moment,
   status: Status,
 
@@ -86,12 +87,13 @@ data NewSubmission is Json {
   completed_on: Date,
 }
 
-// A course counts only in the cycle that it was completed in. The paperwork may come later.
+// A course counts only in a cycle that it was completed in, or by whose extended deadline it was.
+// The paperwork may come later.
 fn check_fits(new: NewSubmission, cycle: Cycle, today: Date) {
   claim succeeds
     == (cycle.renewed_on is none
       and cycle.rules.category_caps.value.has(new.category)
-      and cycle.starts_on <= new.completed_on <= cycle.ends_on
+      and cycle.starts_on <= new.completed_on <= cycle.deadline()
       and new.completed_on <= today)
 
   cycle.check_open()
@@ -104,7 +106,7 @@ fn check_fits(new: NewSubmission, cycle: Cycle, today: Date) {
     fail error.bad_request("The course hasn't been completed yet.", code: "not_completed")
   }
 
-  if new.completed_on < cycle.starts_on or new.completed_on > cycle.ends_on {
+  if new.completed_on < cycle.starts_on or new.completed_on > cycle.deadline() {
     fail error.bad_request("The course wasn't completed during that cycle.", code: "outside_cycle")
   }
 }
@@ -127,13 +129,15 @@ fn submit(caller: SignedIn<Text>, edit tx: Tx, id: Int, new: NewSubmission) -> C
     fail duplicate_course()
   }
 
+  is_make_up = new.completed_on > cycle.ends_on
+
   // The conflict is with a request that's submitting the same course at this moment.
   Created(
     tx.execute_one<Submission>("""
       insert into {own} (cycle_id, provider, course_code, course_key, key_version, category, hours,
-        completed_on)
+        completed_on, is_make_up)
       values ({id}, {new.provider}, {new.course_code}, {course_key}, {courses.key_version},
-        {new.category}, {new.hours}, {new.completed_on})
+        {new.category}, {new.hours}, {new.completed_on}, {is_make_up})
       on conflict (holder_id, course_key) where status <> 'rejected' do nothing returning *
       """)
       else fail duplicate_course()

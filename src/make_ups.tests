@@ -1,0 +1,130 @@
+// Tests of courses that are completed after a cycle's end, under an extension.
+import keys
+import sql
+import server/scenarios
+import ./office {
+  Person, add_person, add_program, earn, extend, first_cycle, refused_by, submit, with_server,
+}
+
+with scenarios
+with Keys, keys.KeyChecks = office.test_keys()
+
+const ends_on: Str = "2027-01-31"
+
+// Returns a holder, a reviewer, and a cycle that ended on `ends_on`.
+fn set_up(name: Str) -> (Person, Person, Int) {
+  holder = add_person(name)
+  (
+    holder,
+    add_person("rex", "reviewer"),
+    first_cycle(holder, add_program(months: 24), "2025-02-01"),
+  )
+}
+
+fn expect_standing(holder: Person, cycle_id: Int, expected: [(Str, Int)]) {
+  standing = holder.client.get("/cycles/{cycle_id}/standing")
+  for (field, amount) in expected {
+    expect (field, standing.json_at(field)) == (field, "{amount}.00")
+  }
+}
+
+test "a make-up course earns a renewal, carries nothing, and doesn't count in the next cycle" {
+  with_server(() => {
+    (ann, rex, cycle) = set_up("ann")
+    earn(ann, rex, cycle, "A-1", 28, completed_on: ends_on)
+    expect submit(ann, cycle, "A-2", completed_on: "2027-02-10").text_at("code") == "outside_cycle"
+
+    _ = extend(cycle, "2027-04-30")
+    expect submit(ann, cycle, "A-2", completed_on: "2027-03-02").text_at("code") == "not_completed"
+    earn(ann, rex, cycle, "A-2", 5, completed_on: "2027-02-10")
+    listed = ann.client.get("/submissions")
+    expect listed.json_at("items.0.is_make_up") == "false"
+    expect listed.json_at("items.1.is_make_up") == "true"
+    expect_standing(ann, cycle, [
+      ("counted", 33),
+      ("make_up", 5),
+      ("short_by", 0),
+      ("carryover", 0),
+    ])
+    expect rex.client.get("/unrenewed").int_at("items.0.cycle_id") == cycle
+    expect rex.client.get("/shortfalls?include_overdue=true").int_at("items.size") == 0
+
+    renewal = office.renew(ann.client, cycle)
+    expect renewal.text_at("next.starts_on") == "2027-02-01"
+    expect renewal.text_at("next.ends_on") == "2029-01-31"
+    expect renewal.json_at("next.carried_in") == "0.00"
+    expect renewal.json_at("next.extensions") == "[]"
+    expect extend(cycle, "2027-05-31").text_at("code") == "already_renewed"
+
+    next = renewal.int_at("next.id")
+    unused = submit(ann, next, "A-3", completed_on: "2027-02-20")
+    expect unused.status() == 201 and unused.json_at("is_make_up") == "false"
+    expect submit(ann, next, "A-2", completed_on: "2027-02-10").text_at("code")
+      == "duplicate_course"
+  })
+}
+
+test "a make-up is completed by the deadline, even one that has passed, and shares the caps" {
+  with_server(() => {
+    (bo, rex, cycle) = set_up("bo")
+    earn(bo, rex, cycle, "A", 20, completed_on: ends_on)
+    earn(bo, rex, cycle, "B", 6, "self_study", completed_on: ends_on)
+    _ = extend(cycle, "2027-02-15", 3)
+    expect_standing(bo, cycle, [("required", 33), ("short_by", 7)])
+    expect bo.client.get("/certificates/1").json_at("is_expired") == "true"
+    expect rex.client.get("/shortfalls?include_overdue=true").int_at("items.0.days_left") == -14
+
+    expect submit(bo, cycle, "C", completed_on: "2027-02-16").text_at("code") == "outside_cycle"
+    earn(bo, rex, cycle, "C", 5, "self_study", completed_on: "2027-02-15")
+    expect_standing(bo, cycle, [("counted", 28), ("over_cap", 3), ("make_up", 2), ("short_by", 5)])
+    expect_standing(bo, cycle, [("approved", 31), ("categories.1.approved", 11)])
+
+    expect extend(cycle, "2027-02-15", 0).int_at("extensions.size") == 2
+    expect_standing(bo, cycle, [("short_by", 2)])
+  })
+}
+
+test "a make-up fills what carried hours leave of the requirement and its extra hours" {
+  with_server(() => {
+    (di, rex) = (add_person("di"), add_person("rex", "reviewer"))
+    first = first_cycle(di, add_program(months: 24), "2023-02-01")
+    earn(di, rex, first, "A", 36, completed_on: "2025-01-31")
+    second = office.renew(di.client, first).int_at("next.id")
+    earn(di, rex, second, "B", 20, completed_on: ends_on)
+    _ = extend(second, "2027-03-31", 1)
+    expect office.renew(di.client, second).text_at("code") == "hours_short"
+    expect_standing(di, second, [("carried_in", 6), ("short_by", 5)])
+
+    earn(di, rex, second, "C", 12, completed_on: "2027-02-01")
+    third = office.renew(di.client, second).int_at("next.id")
+    expect_standing(di, third, [("carried_in", 0), ("required", 30)])
+  })
+}
+
+fn insertion(completed_on: Str, is_make_up: Bool) -> Sql {
+  """
+    insert into submission (cycle_id, holder_id, provider, course_code, course_key, category, hours,
+      completed_on, is_make_up)
+    values (1, 2, 'Acme', 'A', 'a', 'live', 1, {completed_on}::date, {is_make_up})
+    """
+}
+
+test "the database takes a make-up only up to the deadline, and marked as one for good" {
+  with_server(() => {
+    (_, _, cycle) = set_up("ann")
+    expect refused_by([insertion("2027-02-01", true)]) == "submission_fits_its_deadline"
+
+    _ = extend(cycle, "2027-02-15")
+    for write in [
+      insertion("2025-01-31", false),
+      insertion(ends_on, true),
+      insertion("2027-02-01", false),
+      insertion("2027-02-16", true),
+    ] {
+      expect refused_by([write]) == "submission_fits_its_deadline"
+    }
+
+    expect refused_by([insertion("2027-02-15", true)]) is none
+    expect refused_by(["update submission set is_make_up = false"]) == "make_up_stays_as_sent"
+  })
+}
