@@ -1,6 +1,7 @@
 // Tests of courses that are completed after a cycle's end, under an extension.
 import keys
 import sql
+import tasks
 import server/scenarios
 import ./office {
   Person, add_person, add_program, earn, extend, first_cycle, refused_by, submit, with_server,
@@ -48,6 +49,8 @@ test "a make-up course earns a renewal, carries nothing, and doesn't count in th
     ])
     expect rex.client.get("/unrenewed").int_at("items.0.cycle_id") == cycle
     expect rex.client.get("/shortfalls?include_overdue=true").int_at("items.size") == 0
+    refused = submit(ann, cycle, "A-3", completed_on: "2027-02-20")
+    expect refused.status() == 409 and refused.text_at("code") == "not_short"
 
     renewal = office.renew(ann.client, cycle)
     expect renewal.text_at("next.starts_on") == "2027-02-01"
@@ -98,6 +101,64 @@ test "a make-up fills what carried hours leave of the requirement and its extra 
     earn(di, rex, second, "C", 12, completed_on: "2027-02-01")
     third = office.renew(di.client, second).int_at("next.id")
     expect_standing(di, third, [("carried_in", 0), ("required", 30)])
+  })
+}
+
+test "a make-up isn't credited once the shortfall is filled, and a correction can still carry over" {
+  with_server(() => {
+    (cy, rex, cycle) = set_up("cy")
+    on_time = submit(cy, cycle, "A", 36, completed_on: ends_on).int_at("id")
+    _ = office.credit(rex, on_time, `{"hours":27}`)
+    _ = extend(cycle, "2027-03-31")
+    (four, six) = (submit(cy, cycle, "B", 4).int_at("id"), submit(cy, cycle, "C", 6).int_at("id"))
+    expect office.credit(rex, four).status() == 200
+    refused = office.credit(rex, six)
+    expect refused.status() == 409 and refused.text_at("code") == "not_short"
+    expect cy.client.delete("/submissions/{six}").status() == 204
+
+    expect office.correct(rex, on_time, 36).status() == 200
+    expect_standing(cy, cycle, [("counted", 40), ("make_up", 4)])
+    next = office.renew(cy.client, cycle).int_at("next.id")
+    expect_standing(cy, next, [("carried_in", 6)])
+    expect submit(cy, next, "C", 6).status() == 201
+  })
+}
+
+test "not_short comes after every other refusal, and only stops a make-up's submission or credit" {
+  with_server(() => {
+    (ann, rex, cycle) = set_up("ann")
+    _ = extend(cycle, "2027-03-31")
+    (needed, spare) =
+      (submit(ann, cycle, "A", 40).int_at("id"), submit(ann, cycle, "B").int_at("id"))
+    _ = office.credit(rex, needed, `{"hours":30}`)
+
+    expect submit(ann, cycle, "C", category: "other").text_at("code") == "unknown_category"
+    expect submit(ann, cycle, "C", completed_on: "2027-03-02").text_at("code") == "not_completed"
+    expect submit(ann, cycle, "B").text_at("code") == "duplicate_course"
+    expect submit(ann, cycle, "C").text_at("code") == "not_short"
+    expect office.credit(rex, needed).text_at("code") == "already_decided"
+    expect office.credit(rex, spare, `{"hours":6}`).text_at("code") == "more_than_submitted"
+    expect office.credit(rex, spare).text_at("code") == "not_short"
+
+    expect office.reject(rex, spare).status() == 200
+    expect office.correct(rex, needed, 40).status() == 200
+    earn(ann, rex, cycle, "C", 1, completed_on: ends_on)
+    expect_standing(ann, cycle, [("counted", 41), ("make_up", 40), ("carryover", 0)])
+
+    _ = extend(cycle, "2027-03-31", 11.01)
+    earn(ann, rex, cycle, "B", 5)
+  })
+}
+
+test "when two make-ups that would each be enough are credited at once, one is saved from waste" {
+  with_server(() => {
+    (ann, rex, cycle) = set_up("ann")
+    _ = extend(cycle, "2027-03-31")
+    ids = ["A", "B"].map(code => submit(ann, cycle, code, 30).int_at("id"))
+    replies = simulate(only: [], () => tasks.map_index(2, i => office.credit(rex, ids[i])))
+    expect replies.count(reply => reply.status() == 200) == 1
+    expect replies.all(reply => reply.status() == 200 or reply.text_at("code") == "not_short")
+    expect_standing(ann, cycle, [("counted", 30), ("pending", 30)])
   })
 }
 

@@ -11,6 +11,7 @@ import ./courses
 import ./cycles { Cycle }
 import ./hours { Amount }
 import ./inputs { Note }
+import ./standings
 import ./submissions { CourseHours, Status, Submission }
 
 pub fn add_routes(edit router: http.Router<Text>) {
@@ -36,6 +37,12 @@ fn credit(reviewer: Reviewer, edit tx: Tx, id: Int, given: Credit) -> Submission
   credited = given.hours else submission.hours
   check_was_submitted(submission, credited)
   refuse_if_already_credited(edit tx, reviewer, submission)
+
+  if submission.is_make_up {
+    cycle = row.required(tx.find<Cycle>(reviewer.cycles(), submission.cycle_id))
+    standings.progress(edit tx, reviewer.submissions().read_only(), cycle).check_short()
+  }
+
   decide(edit tx, reviewer, id, :credited, credited, given.note)
 }
 

@@ -59,6 +59,17 @@ pub fn progress(edit tx: Tx, submissions: sql.Rows<Submissions>, cycle: Cycle) -
   progress_of_each(edit tx, submissions, [cycle])[0]
 }
 
+// A make-up that isn't needed would be used up for nothing, when it could count in the next cycle.
+pub fn Progress.check_short(self) {
+  claim succeeds
+    == (hours.within_caps(@ledger) + @cycle.carried_in.units
+      < @cycle.rules.required_hours.units + @cycle.extra_hours().units)
+
+  if @ledger.standing().short_by == 0 {
+    fail error.conflict("That cycle isn't short, so it takes no make-up.", code: "not_short")
+  }
+}
+
 fn progress_from(cycle: Cycle, tallies: [Tally]) -> Progress {
   // Each of the cycle's own tallies counts once, in its category, and no other cycle's does.
   spec its_own = tallies.filter(tally => tally.cycle_id == cycle.id)

@@ -15,6 +15,7 @@ import ./cycles { Cycle }
 import ./hours { Amount }
 import ./inputs { Name, Paging }
 import ./programs { Category }
+import ./standings
 import ./timeouts
 
 pub fn add_routes(edit router: http.Router<Text>) {
@@ -130,6 +131,9 @@ fn submit(caller: SignedIn<Text>, edit tx: Tx, id: Int, new: NewSubmission) -> C
   }
 
   is_make_up = new.completed_on > cycle.ends_on
+  if is_make_up {
+    standings.progress(edit tx, own.read_only(), cycle).check_short()
+  }
 
   // The conflict is with a request that's submitting the same course at this moment.
   Created(
