@@ -49,6 +49,7 @@ data Entry {
   code: Int,
   kind: Kind,
   length: Int,
+  is_make_up: Bool,
   status: Status,
   corrections: List<(Int, Int)> = [],  // from and to
 }
@@ -56,11 +57,21 @@ data Entry {
 fn Entry.is_live(self) -> Bool { @status is :pending | :credited(_) }
 
 // A certificate's open cycle, which begins on the first of a month.
-data Open { id: Int, starts_on: Date, ends_on: Date, terms: Terms, carried: Int }
+data Open {
+  id: Int,
+  starts_on: Date,
+  ends_on: Date,
+  deadline: Date,
+  terms: Terms,
+  carried: Int,
+  extra: Int = 0,
+  extensions: List<(Date, Int)> = [],  // until and extra
+}
 
 fn open_cycle(id: Int, starts_on: Date, terms: Terms, carried: Int) -> Open {
   next_start = starts_on.plus_months(terms.months) else panic("a history is short")
-  Open { id, starts_on, ends_on: shifted(next_start, -1), terms, carried }
+  ends_on = shifted(next_start, -1)
+  Open { id, starts_on, ends_on, deadline: ends_on, terms, carried }
 }
 
 fn shifted(day: Date, by: Int) -> Date { day.plus_days(by) else panic("a history is short") }
@@ -68,15 +79,23 @@ fn shifted(day: Date, by: Int) -> Date { day.plus_days(by) else panic("a history
 // `terms` has one for each Field, and `open` has one for each Certificate.
 data Model { today: Date, terms: List<Terms>, open: List<Open>, entries: List<Entry> = [] }
 
-data Count { missing: Int, counted: Int = 0, over_cap: Int = 0, surplus: Int = 0, pending: Int = 0 }
+data Count {
+  missing: Int,
+  counted: Int = 0,
+  make_up: Int = 0,
+  over_cap: Int = 0,
+  surplus: Int = 0,
+  pending: Int = 0,
+}
 
 fn Model.count(self, cycle: Open) -> Count {
-  var count = Count { missing: cycle.terms.required }, taken = [0; 3]
+  var count = Count { missing: cycle.terms.required + cycle.extra }, taken = [0; 3]
   for _ in 0..cycle.carried {
     if count.missing > 0 { count.missing -= 1 }
   }
 
-  for entry in @entries {
+  // Make-ups come last, so the rest count just as they would without them.
+  for entry in @entries.sorted_by(each => each.is_make_up) {
     if entry.cycle_id != cycle.id { continue }
     if entry.status == :pending { count.pending += entry.length }
     :credited(lessons) = entry.status else continue
@@ -88,9 +107,10 @@ fn Model.count(self, cycle: Open) -> Count {
       }
 
       count.counted += 1
+      if entry.is_make_up { count.make_up += 1 }
       if count.missing > 0 {
         count.missing -= 1
-      } else if count.surplus < cycle.terms.limit {
+      } else if not entry.is_make_up and count.surplus < cycle.terms.limit {
         count.surplus += 1
       }
     }
@@ -142,7 +162,7 @@ fn World.new(terms: [Terms]) -> World {
   World { model, holders, rex: add_person("rex", "reviewer"), program_ids }
 }
 
-type Day = first | today | last | before_first | after_last
+type Day = first | today | last | before_first | after_last | deadline | after_deadline
 
 fn World.date(self, certificate: Certificate, day: Day) -> Date {
   cycle = @model.open[Int(certificate)]
@@ -152,6 +172,8 @@ fn World.date(self, certificate: Certificate, day: Day) -> Date {
     :last => cycle.ends_on
     :before_first => shifted(cycle.starts_on, -1)
     :after_last => shifted(cycle.ends_on, 1)
+    :deadline => cycle.deadline
+    :after_deadline => shifted(cycle.deadline, 1)
   }
 }
 
@@ -162,14 +184,17 @@ fn World.submit(edit self, to: Certificate, code: Int, kind: Kind, length: Int, 
     entry => entry.holder == to.holder and entry.code == code and entry.is_live()
   )
 
+  is_make_up = completed_on > cycle.ends_on
   expected = if not cycle.terms.accepts(kind) {
     "unknown_category"
   } else if completed_on > @model.today {
     "not_completed"
-  } else if completed_on < cycle.starts_on or completed_on > cycle.ends_on {
+  } else if completed_on < cycle.starts_on or completed_on > cycle.deadline {
     "outside_cycle"
   } else if is_repeat {
     "duplicate_course"
+  } else if is_make_up and @model.count(cycle).missing == 0 {
+    "not_short"
   } else {
     "ok"
   }
@@ -188,6 +213,7 @@ fn World.submit(edit self, to: Certificate, code: Int, kind: Kind, length: Int, 
     code,
     kind,
     length,
+    is_make_up,
     status: :pending,
   })
 
@@ -215,6 +241,12 @@ fn World.end(edit self, position: Int, ending: Ending) {
     expect outcome(reply) == "already_decided"
   } else if ending is :credit_part(part) and part > entry.length {
     expect outcome(reply) == "more_than_submitted"
+  } else if status is :credited(_)
+      and entry.is_make_up
+      and @model.open.any(
+        cycle => cycle.id == entry.cycle_id and @model.count(cycle).missing == 0
+      ) {
+    expect outcome(reply) == "not_short"
   } else {
     expect outcome(reply) == "ok"
     @model.entries[position].status = status
@@ -278,6 +310,38 @@ fn World.renew(edit self, certificate: Certificate) {
   )
 }
 
+// How far past its last day a cycle is extended.
+table Grace   | days: Int {
+  no_days     | 0
+  a_day       | 1
+  a_month     | 30
+  a_year      | 365
+  over_a_year | 366
+}
+
+fn World.extend(edit self, certificate: Certificate, grace: Grace, extra: Few?) {
+  cycle = @model.open[Int(certificate)]
+  until = shifted(cycle.ends_on, grace.days)
+  expected = if grace == :no_days or until < cycle.deadline {
+    "not_later"
+  } else if grace == :over_a_year {
+    "too_long"
+  } else if cycle.extensions.size == 20 {
+    "too_many_extensions"
+  } else {
+    "ok"
+  }
+
+  expect outcome(office.extend(cycle.id, "{until}", extra.map(lessons => in_hours(lessons))))
+    == expected
+  if expected != "ok" { return }
+
+  edit extended = @model.open[Int(certificate)]
+  extended.deadline = until
+  if extra is some(lessons) { extended.extra = lessons }
+  extended.extensions.push((until, extended.extra))
+}
+
 fn World.set_terms(edit self, field: Field, new: Terms, is_now: Bool) {
   reached = Certificate.all.filter(
     each => is_now and each.field == field and @model.today <= @model.open[Int(each)].ends_on
@@ -307,15 +371,17 @@ fn World.compare(self) {
   listed = @rex.client.get("/certificates")
   for index, certificate in Certificate.all {
     cycle = @model.open[index]
-    expect listed.text_at("items.{index}.deadline") == "{cycle.ends_on}"
-    expect listed.json_at("items.{index}.is_expired") == "{cycle.ends_on < @model.today}"
+    expect listed.text_at("items.{index}.deadline") == "{cycle.deadline}"
+    expect listed.json_at("items.{index}.is_expired") == "{cycle.deadline < @model.today}"
+    @compare_dates(cycle)
 
     count = @model.count(cycle)
     standing = @holders[Int(certificate.holder)].client.get("/cycles/{cycle.id}/standing")
     for (field, lessons) in [
-      ("required", Int(cycle.terms.required)),
+      ("required", cycle.terms.required + cycle.extra),
       ("carried_in", cycle.carried),
       ("counted", count.counted),
+      ("make_up", count.make_up),
       ("over_cap", count.over_cap),
       ("short_by", count.missing),
       ("carryover", count.surplus),
@@ -334,12 +400,25 @@ fn World.compare(self) {
   @compare_list("/unrenewed?within_days=30", (days, is_short) => not is_short and days <= 30)
 }
 
+fn World.compare_dates(self, cycle: Open) {
+  shown = @rex.client.get("/cycles/{cycle.id}")
+  expect shown.text_at("starts_on") == "{cycle.starts_on}"
+  expect shown.text_at("ends_on") == "{cycle.ends_on}"
+  expect shown.text_at("deadline") == "{cycle.deadline}"
+  expect shown.int_at("extensions.size") == cycle.extensions.size
+  for at, extension in cycle.extensions {
+    expect shown.text_at("extensions.{at}.until") == "{extension.0}"
+    expect shown.json_at("extensions.{at}.extra_hours") == "{in_hours(extension.1)}"
+  }
+}
+
 // Nothing is ever missing from a submission's corrections, and its hours are the last one's.
 fn World.compare_submissions(self) {
   listed = @rex.client.get("/submissions")
   for index, entry in @model.entries.filter(entry => entry.status != :withdrawn) {
     expect listed.json_at("items.{index}.credited_hours")
       == if entry.status is :credited(lessons) { "{in_hours(lessons)}" } else { "null" }
+    expect listed.json_at("items.{index}.is_make_up") == "{entry.is_make_up}"
     path = "items.{index}.corrections"
     expect listed.int_at("{path}.size") == entry.corrections.size
     for at, correction in entry.corrections {
@@ -353,8 +432,8 @@ fn World.compare_submissions(self) {
 fn World.compare_list(self, path: Str, is_listed: fn(Int, Bool) -> Bool) {
   report = @rex.client.get(path)
   var row = 0
-  for cycle in @model.open.sorted_by(each => (each.ends_on, each.id)) {
-    (count, days_left) = (@model.count(cycle), time.days_between(@model.today, cycle.ends_on))
+  for cycle in @model.open.sorted_by(each => (each.deadline, each.id)) {
+    (count, days_left) = (@model.count(cycle), time.days_between(@model.today, cycle.deadline))
     if not is_listed(days_left, count.missing > 0) { continue }
 
     expect report.int_at("items.{row}.cycle_id") == cycle.id
@@ -380,6 +459,8 @@ type Action =
   | catch_up_and_renew(Certificate, extra: Length)
   | set_terms(Field, Terms, is_now: Bool)
   | wait_for_deadline(Certificate, is_past: Bool)
+  | extend(Certificate, Grace, extra: Few?)
+  | make_up(Certificate, Kind, Length, Ending?)
 
 type Actions = List<Action> where it.size <= 24
 
@@ -411,7 +492,17 @@ fn World.perform(edit self, action: Action) {
     }
     :set_terms(field, terms, is_now) => @set_terms(field, terms, is_now)
     :wait_for_deadline(certificate, is_past) =>
-      @wait_until(@date(certificate, if is_past { :after_last } else { :last }))
+      @wait_until(@date(certificate, if is_past { :after_deadline } else { :deadline }))
+    :extend(certificate, grace, extra) => @extend(certificate, grace, extra)
+
+    // Nor would it often bring an extension, a passed end and a later course together.
+    :make_up(certificate, kind, length, then) => {
+      @extend(certificate, :a_month, none)
+      @wait_until(@date(certificate, :after_last))
+      position =
+        @submit(certificate, 100 + @model.entries.size, kind, length, :after_last) else return
+      if then is some(ending) { @end(position, ending) }
+    }
   }
 }
 
@@ -456,5 +547,24 @@ test "the server agrees with the model on each correction, before a renewal and 
     :renew(:bos_nursing),
     :correct(0, 5),
     :submit(:bos_nursing, 0, :live, 2, :first, :credit),
+  ])
+}
+
+test "the server agrees with the model on a make-up, as the hours around it change" {
+  terms = Terms { required: 3, limit: 2, self_study_cap: 4, online_cap: none, months: 2 }
+  (back, to, extra) = (each(1, 2), each(0, 1, 6), each(0, 2))
+  play(terms, terms, [
+    :submit(:anns_nursing, 0, :self_study, 6, :last, :credit_part(2)),
+    :extend(:anns_nursing, :a_day, 1),
+    :submit(:anns_nursing, 1, :self_study, 3, :deadline, :credit),
+    :submit(:anns_nursing, 2, :live, 3, :deadline, none),
+    :correct(back, to),
+    :end(0, :credit),
+    :end(0, :withdraw),
+    :extend(:anns_nursing, :a_month, extra),
+    :make_up(:anns_nursing, :live, 6, :credit),
+    :renew(:anns_nursing),
+    :submit(:anns_nursing, 1, :live, 1, :first, :credit),
+    :submit(:anns_nursing, 2, :live, 1, :first, :credit),
   ])
 }
