@@ -2,9 +2,11 @@
 import json
 import keys
 import sql
+import tasks
 import server/scenarios { anonymous }
 import server/test_db
 import ./access { first_administrator_id }
+import ./hours { Hours }
 import ./office { add_person, add_program, admin, first_cycle, refused_by, with_server }
 
 with scenarios
@@ -198,6 +200,70 @@ test "new rules keep a cycle's extra hours, and don't reach one that's past its 
 
     expect office.extend(eds, "2027-07-31").json_at("extensions.1.extra_hours") == "2.00"
     expect admin().get("/cycles/{eds}/standing").json_at("required") == "42.00"
+  })
+}
+
+// ## Races and retries
+
+test "when an extension and a renewal race, the renewal covers the extra hours or comes first" {
+  // Each wins if it starts far enough ahead.
+  (delayed, delay) = (each(0, 1), each(0ms, 10ms, 60ms))
+  extra = each(2, 6)
+  with_server(() => {
+    (ann, rex) = (add_person("ann"), add_person("rex", "reviewer"))
+    cycle = first_cycle(ann, add_program())
+    office.earn(ann, rex, cycle, "A", 35)
+    replies = simulate(only: [], () => tasks.map_index(2, i => {
+      if i == delayed and delay > 0ms { _ = tasks.sleep(delay) }
+      if i == 0 {
+        office.extend(cycle, "2028-01-31", Hours.units(extra * 100))
+      } else {
+        office.renew(ann.client, cycle)
+      }
+    }))
+
+    (extension, renewal) = (replies[0], replies[1])
+    granted = ann.client.get("/cycles/{cycle}").int_at("extensions.size")
+    if extension.status() != 200 {
+      expect extension.text_at("code") == "already_renewed"
+      expect granted == 0 and renewal.json_at("next.carried_in") == "5.00"
+    } else if extra == 2 {
+      expect granted == 1 and renewal.json_at("next.carried_in") == "3.00"
+    } else {
+      expect granted == 1 and renewal.text_at("code") == "hours_short"
+    }
+  })
+}
+
+test "when two extensions race, the later date stands, and extra hours that were given aren't lost" {
+  with_server(() => {
+    cycle = first_cycle(add_person("ann"), add_program())
+    replies = simulate(only: [], () => tasks.map_index(2, i => match i {
+      0 => office.extend(cycle, "2028-01-31", 3)
+      else => office.extend(cycle, "2028-02-29")
+    }))
+
+    seen = admin().get("/cycles/{cycle}")
+    expect replies[1].body == seen.body and seen.text_at("deadline") == "2028-02-29"
+    if replies[0].status() == 200 {
+      expect seen.json_at("extensions.1.extra_hours") == "3.00"
+    } else {
+      expect replies[0].text_at("code") == "not_later" and seen.int_at("extensions.size") == 1
+    }
+  })
+}
+
+test "an extension is saved once, whatever fails, and a late retry doesn't undo the next" {
+  with_server(() => {
+    cycle = first_cycle(add_person("ann"), add_program())
+    retrying = admin().with_header("idempotency-key", "k")
+    _ = simulate(() => office.extend(cycle, "2028-01-31", 5, by: retrying))
+    expect office.extend(cycle, "2028-01-31", 5, by: retrying).int_at("extensions.size") == 1
+
+    expect office.extend(cycle, "2028-01-31", 0).status() == 200
+    expect office.extend(cycle, "2028-01-31", 5, by: retrying).status() == 200
+    expect admin().get("/cycles/{cycle}").int_at("extensions.size") == 2
+    expect admin().get("/cycles/{cycle}/standing").json_at("required") == "30.00"
   })
 }
 

@@ -5,6 +5,7 @@ import os
 import subprocess
 import time
 from concurrent.futures import ThreadPoolExecutor
+from datetime import date, timedelta
 
 from service import ADMIN, CATEGORIES, YESTERDAY, add_person, call, ok, with_two_servers
 
@@ -85,6 +86,11 @@ def check():
     def withdraw():
         assert call(ann, "DELETE", f"/submissions/{submit(ann, unused.pop())}", copy=1)[0] == 204
 
+    def extend():
+        path = f"/cycles/{unused.pop()}"
+        until = date.fromisoformat(ok(ann, "GET", path)["ends_on"]) + timedelta(days=1)
+        ok(ADMIN, "POST", f"{path}/extend", {"until": str(until), "note": "Was ill."}, copy=1)
+
     # Each kind has its own thread, so one that waits for the change doesn't stop the others.
     writes = [
         lambda: decide("credit"),
@@ -93,6 +99,7 @@ def check():
         withdraw,
         lambda: ok(ann, "POST", f"/cycles/{unused.pop()}/renew", copy=1),
         lambda: issue(holder, program),
+        extend,
     ]
 
     def repeat(write):
