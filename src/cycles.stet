@@ -11,7 +11,7 @@ import server/row_ids
 import server/verbs { Verbs }
 import ./access { Cycles }
 import ./calendar
-import ./hours { Amount, ExtraHours, Total }
+import ./hours { Amount, ExtraHours }
 import ./inputs { Paging }
 import ./programs { Program, Rules }
 
@@ -63,12 +63,6 @@ pub fn Cycle.extra_hours(self) -> ExtraHours {
     == if granted.size == 0 { 0 } else { granted[granted.size - 1].extra_hours.units }
 
   @extensions.value.last()?.extra_hours else 0
-}
-
-pub fn Cycle.required(self) -> Total {
-  claim result == @rules.required_hours + @extra_hours()
-
-  @rules.required_hours + @extra_hours()
 }
 
 pub data CycleView is Json { cycle: Flat<Cycle>, deadline: Date }

@@ -94,7 +94,7 @@ fn progress_from(cycle: Cycle, tallies: [Tally]) -> Progress {
   Progress {
     cycle,
     ledger: Ledger {
-      required: cycle.required(),
+      required: cycle.rules.required_hours + cycle.extra_hours(),
       carryover_limit: cycle.rules.carryover_limit,
       carried_in: cycle.carried_in,
       categories,
