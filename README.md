@@ -2,8 +2,9 @@
 
 An HTTP service on Postgres. Professionals submit course hours, reviewers credit or reject them, and
 a certificate renews when its cycle has enough. Until then, a reviewer can correct a credit.
-Administrators set each program's required hours, category caps and carryover limit. Staff can list
-who is near a deadline and still short, and who has the hours but hasn't renewed.
+Administrators set each program's required hours, category caps and carryover limit, and can extend
+a cycle's deadline. Staff can list who is near a deadline and still short, and who has the hours but
+hasn't renewed.
 
 ## How hours are counted
 1. **Caps come first.** Credited hours above a category's cap count toward nothing.
@@ -14,6 +15,11 @@ who is near a deadline and still short, and who has the hours but hasn't renewed
 Say that 30 hours are required, self-study is capped at 8, and 10 may carry over. You carry 5 in,
 and are credited 20 live hours and 12 of self-study. 28 of those count. The 5 carried hours and 25
 new ones meet the requirement, and the other 3 carry over.
+
+**An extension** moves a cycle's `deadline` past its `ends_on`, and may add extra hours to its
+requirement. A course that's completed in the added days is a *make-up*, and is only accepted while
+the cycle is short. It shares the cycle's caps and counts toward the renewal, but the carryover is
+what it would be without it. The next cycle still begins the day after `ends_on`.
 
 ## Running it
 It needs Postgres 14 or later. `stet build` writes tmp/main to try, and `stet release` writes a
@@ -64,6 +70,7 @@ records, while a professional gets 404 for anyone else's. A field with `?` is op
 | `GET /certificates`, `/certificates/:id` | Holder, staff | `holder_id?` |
 | `GET /cycles`, `/cycles/:id` | Holder, staff | `certificate_id?` |
 | `GET /cycles/:id/standing` | Holder, staff | |
+| `POST /cycles/:id/extend` | Administrator | `until`, `note`, `extra_hours?`: 0 to 100, in place of any earlier ones |
 | `POST /cycles/:id/submissions` | Holder | `provider`, `course_code`, `category`, `hours`, `completed_on` |
 | `GET /submissions`, `/submissions/:id` | Holder, staff | `cycle_id?`, `status?`: `pending`, `credited` or `rejected` |
 | `DELETE /submissions/:id` | Holder | Withdraws one that's pending |
@@ -81,15 +88,18 @@ error has an `error` message, and often a `code` or a `field`. A write that's re
 `Idempotency-Key` header is done once, except that each request for a token makes a new one.
 
 Every submission shows its `corrections`, oldest first, each with `from`, `to`, `reviewer_id`,
-`corrected_at` and `note`. NOTES.md has the smaller rules, and src/database.stet has the tables.
+`corrected_at` and `note`, and whether it `is_make_up`. Every cycle shows its `deadline`, and its
+`extensions`, oldest first, each with `until`, `extra_hours`, `administrator_id`, `granted_at` and
+`note`. NOTES.md has the smaller rules, and src/database.stet has the tables.
 
 ## Limits
 - **A course counts once for each professional,** across all of their certificates.
 - **There's no catalog of courses.** Separators are ignored, so "Level I-II" is refused as a repeat of
   "Level III". If your course really is different, add a word to its code, and the reviewer judges it.
-- **A missed deadline has no grace period.** You can still submit courses that were completed in the
-  cycle, and renew if they're enough, but a later course can't make up a shortfall. An administrator
-  can issue a new certificate.
+- **A missed deadline has no grace period of its own.** You can still submit courses that were completed
+  by then, and renew if they're enough, but a later course only counts under an extension.
+- **A cycle can be extended 20 times, to at most 365 days past its `ends_on`.** A date that's too late
+  can't be taken back, and after the twentieth, nor can extra hours.
 - **Renewing early closes the cycle,** so a course taken in the rest of its dates counts for nothing.
 - **A credit can be corrected 20 times, and only until its cycle is renewed.** After the twentieth it
   can't even be canceled. A rejection can't be corrected, but the course can be submitted again.
@@ -113,16 +123,23 @@ Every submission shows its `corrections`, oldest first, each with `from`, `to`, 
   carryover are worked out from those capped hours, as described above.
 - The carryover is never more than the limit, or than the cycle's own capped hours, so carried hours
   can't roll on. No hour both meets the requirement and carries over.
+- The carryover is what it would be without make-up hours, so someone who needed them carries nothing.
+  A standing's `make_up` is what they add to `counted`.
 - A renewal is judged, and a standing is shown, by that cycle's own requirement, caps, limit and
-  carried hours.
-- A renewal is approved exactly when capped and carried hours meet the requirement, nothing is
-  pending, and the cycle has begun and is still open. Only an approved cycle is closed. The same
-  certificate's next cycle then opens the day after its deadline, with the approved carryover.
+  carried hours, and its latest extension's extra hours.
+- A renewal is approved exactly when capped and carried hours meet the requirement with its extra
+  hours, nothing is pending, and the cycle has begun and is still open. Only an approved cycle is
+  closed. The same certificate's next cycle then opens the day after its `ends_on`, with the approved
+  carryover.
+- The check of an extension passes exactly when the cycle is open and has fewer than 20, and the date
+  is 1 to 365 days after `ends_on` and not before the deadline. The route saves none in a renewed
+  cycle or with an earlier deadline, and saves the extra hours that were given, or else the last ones.
 - A first cycle starts on the date that was asked for, with nothing carried in. Each cycle opens
   under the program's rules, and ends the day before its anniversary, or at the end of a month that's
   too short to have one.
 - The check of a submission passes exactly when its cycle is open and has its category, and it was
-  completed within the cycle's dates and no later than today.
+  completed between the cycle's start and its deadline, and no later than today. The further check
+  for a make-up passes exactly when the cycle is short. Which courses are make-ups is only tested.
 - The check of a correction passes exactly when the submission has credited hours and fewer than 20
   corrections, its cycle is open, and the new hours are different and no more than were submitted.
   The route saves no correction in a renewed cycle, or for more hours than were submitted.
@@ -134,12 +151,18 @@ The proofs stop at SQL and JSON. That a statement reads or saves the right rows 
 each route makes the right check, and that a token finds the right account are only tested.
 
 **Checked by the database at every commit,** whichever program writes, unless it removes the checks:
-- A renewal has enough hours and the right carryover, worked out again from the submissions. It isn't
-  dated before its cycle begins, and leaves nothing pending.
+- A renewal has enough hours, for its extra hours too, and the right carryover, with no make-ups in
+  it. Both are worked out again from the submissions. It isn't dated before its cycle begins, and
+  leaves nothing pending.
 - A certificate is a professional's, and has exactly one open cycle. Each later cycle begins the day
-  after the last one's deadline, with the hours that it carried out.
-- No cycle is deleted, or has its dates or carried hours changed. A renewed one can't be changed at
-  all, and takes no more submissions.
+  after the last one's `ends_on`, with the hours that it carried out.
+- No cycle is deleted, or has its start, `ends_on` or carried hours changed. A renewed one can't be
+  changed at all, and takes no more submissions.
+- A cycle begins with no extension. Its deadline and extra hours change only along with one more
+  extension that has them and names an administrator, and the earlier ones stay as they were. Its
+  deadline never moves earlier, or more than 365 days past `ends_on`.
+- A course was completed by its cycle's deadline, and is marked as a make-up exactly if that was after
+  `ends_on`.
 - A submission begins as pending, and its cycle, course, category, hours and date never change. Its
   decision names an account that's a reviewer, and roles don't change. Once it's decided, it can't be
   deleted, and only a correction changes it.
@@ -150,7 +173,8 @@ each route makes the right check, and that a token finds the right account are o
 - A professional has at most one pending or credited submission for each course key.
 
 The database can't tell who is writing, so plain SQL can still decide or correct in a real
-reviewer's name, change an open cycle's rules, make up a course key, or mark a twin.
+reviewer's name, extend in a real administrator's, change an open cycle's rules, make up a course key,
+or mark a twin.
 
 **Only tested:**
 - That one professional learns nothing of another's records. Scenes are played twice, with one
@@ -162,11 +186,12 @@ reviewer's name, change an open cycle's rules, make up a course key, or mark a t
   look-alike letters. The server compares courses that were stored under an older key, also before it
   raises a credit, and the database doesn't.
 - Who is on the shortfall and unrenewed lists and the hours that they show, that those and the
-  standing follow a correction, when a certificate shows as expired, and changes of rules. Generated
-  histories of three certificates, in which deadlines pass, are compared with a plain model.
+  standing follow a correction or an extension, when a certificate shows as expired, when a make-up
+  gets `not_short`, and changes of rules. Generated histories of three certificates, in which
+  deadlines pass, are compared with a plain model.
 - Races, crashes and retries, in simulations and in scripts that race two real servers. Both race a
-  correction against a renewal. One script changes a large program's rules while the office is at
-  work, and needs psql.
+  renewal against a correction, and against an extension. One script changes a large program's rules
+  while the office is at work, and needs psql.
 
 **Left to reviewers:** that a course was really taken, is in the category that's claimed, and isn't
 an earlier one under another name. That includes a look-alike that isn't on the list, such as the

@@ -88,8 +88,8 @@ data NewSubmission is Json {
   completed_on: Date,
 }
 
-// A course counts only in a cycle that it was completed in, or by whose extended deadline it was.
-// The paperwork may come later.
+// A course has to be completed between its cycle's start and its deadline. The paperwork may come
+// later.
 fn check_fits(new: NewSubmission, cycle: Cycle, today: Date) {
   claim succeeds
     == (cycle.renewed_on is none
