@@ -1,9 +1,11 @@
 # Notes
 
 ## Open questions for the owner
-- **May an extension run past the end of the next cycle?** It can today, if the program's cycles are
-  under 12 months. Renewing then gives the certificate the next cycle's deadline, which is earlier
-  than the extended one and may have passed. Rule 11 is taken to be about each cycle's own deadline.
+- **May an administrator delete a certificate that has been renewed, or has credited hours?** The
+  ticket makes no exception, but that would take back a renewal, or remove hours with no correction,
+  against rule 6. Its courses could then be credited again, against rule 4. So it gets 409. If it was
+  never renewed, a reviewer can cancel its credits, and then it can be deleted. Those corrections go
+  with it, as its extensions do, so the holder no longer sees them.
 
 ## Rules that must always hold
 1. My certificate renews only when my approved and carried hours meet the requirement.
@@ -21,10 +23,14 @@
    arrive together.
 10. Make-up hours only fill my shortfall. They never add to the hours that I carry, and no course
     counts in both cycles.
-11. My deadline moves only by an administrator's extension that I can see. It never moves earlier,
-    and my later cycles keep their dates.
+11. My deadline moves only by an administrator's extension that I can see. A cycle's deadline never
+    moves earlier, and my later cycles keep their dates.
 12. My certificate renews only when my hours cover my extra hours too, even when the extension and
     the renewal arrive together.
+13. A certificate is deleted whole or not at all. A submission that arrives at the same moment is
+    either refused or goes with it.
+14. Only an administrator can delete my certificate, and that changes nothing in my other
+    certificates, or in anyone else's.
 
 ## Other rules
 - Days are in UTC. A cycle includes its first and last days, and a certificate shows as expired from
@@ -44,11 +50,13 @@
 - A course that's partly credited, or is over a cap, is used up. Its other hours can't be resubmitted.
 - A reviewer can correct a credit in any open cycle, even past its deadline, to anything from 0 up to
   the hours submitted. 0 cancels it: the submission becomes rejected, and frees its course. The first
-  decision's reviewer, time and note stay, and no correction is ever changed or removed.
+  decision's reviewer, time and note stay, and no correction is ever changed, or removed from its
+  submission.
 - A correction is refused with the first of these that applies: `not_credited`, `already_renewed`,
   `more_than_submitted`, `unchanged`, and `too_many_corrections` once the submission has 20.
 - An administrator can extend any open cycle, short or not, even to a date that has passed. Its
-  deadline is its latest extension's `until`, or else `ends_on`. No extension is changed or removed.
+  deadline is its latest extension's `until`, or else `ends_on`. No extension is changed, or removed
+  from its cycle.
 - An extension is refused with the first of these that applies: `already_renewed`, `not_later` if
   `until` isn't after `ends_on` or is before the deadline, `too_long` if it's more than 365 days after
   `ends_on`, and `too_many_extensions` once the cycle has 20.
@@ -74,6 +82,12 @@
   order, whatever it has pending and however long ago its deadline passed.
 - A new certificate's number is taken if it differs from a stored one only in the case of A to Z, or
   in spaces (U+0020) at its ends. Numbers are shown as typed, and such pairs that were stored before
-  this rule keep working.
+  this rule keep working. Their number stays taken until the last of them is deleted.
+- Deleting a certificate is refused with the first of these that applies: `already_renewed` if it has
+  ever been renewed, and `has_credited_hours` if a submission is credited, even one that counts for
+  nothing under a cap. Otherwise its cycle, extensions and submissions go with it, which frees its
+  number and its courses. Their ids are never used again.
+- A write that's repeated with its `Idempotency-Key` gets 409 if its reply showed a certificate, cycle
+  or submission that has since been deleted, and isn't done again.
 - An account has one role, which doesn't change. Only a professional can hold a certificate.
 - The first administrator signs in only by ADMIN_TOKEN, which has at least 16 bytes.

@@ -100,6 +100,9 @@ Every submission shows its `corrections`, oldest first, each with `from`, `to`, 
   by then, and renew if they're enough, but a later course only counts under an extension.
 - **A cycle can be extended 20 times, to at most 365 days past its `ends_on`.** A date that's too late
   can't be taken back, and after the twentieth, nor can extra hours.
+- **An extension may run past the end of the next cycle,** which keeps its own dates. Renewing then
+  gives the certificate an earlier deadline, which may have passed, so the next cycle may need an
+  extension too.
 - **Renewing early closes the cycle,** so a course taken in the rest of its dates counts for nothing.
 - **A credit can be corrected 20 times, and only until its cycle is renewed.** After the twentieth it
   can't even be canceled. A rejection can't be corrected, but the course can be submitted again.
