@@ -377,5 +377,26 @@ pub Migrations is db.Schema {
     ),
     db_rules.on_update("make_up_stays_as_sent", "submission", "new.is_make_up = old.is_make_up"),
     db_rules.drop("submission_fits_its_cycle"),
+
+    // These take the place of `cycle_is_kept` and `decision_is_kept`. An open cycle or a rejection
+    // only goes with its whole certificate, and a renewal or a credit never goes.
+    db_rules.on_delete(
+      "cycle_stays_with_its_certificate",
+      "cycle",
+      """
+        old.renewed_on is null
+          and not exists (select 1 from certificate where id = old.certificate_id)
+        """,
+    ),
+    db_rules.on_delete(
+      "decision_stays_with_its_cycle",
+      "submission",
+      """
+        old.status = 'pending'
+          or (old.status = 'rejected' and not exists (select 1 from cycle where id = old.cycle_id))
+        """,
+    ),
+    db_rules.drop("cycle_is_kept"),
+    db_rules.drop("decision_is_kept"),
   ]
 }

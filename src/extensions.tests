@@ -270,7 +270,6 @@ test "an extension is saved once, whatever fails, and a late retry doesn't undo 
 // ## The database's own rules
 
 const check_violation: Str = "23514"
-const foreign_key_violation: Str = "23503"
 
 // Returns an update of the first cycle that adds an extension, and also sets `more`.
 fn extension_by(account_id: Int, until: Str, extra_hours: Int = 0, more: Sql = "") -> Sql {
@@ -330,7 +329,7 @@ test "the database takes an extension only from an administrator, within limits,
     (ann, rex) = (add_person("ann"), add_person("rex", "reviewer"))
     cycle = first_cycle(ann, add_program(with_rules: office.rules(required: 0)))
     for other in [ann, rex] {
-      expect refused_by([extension_by(other.id, "2028-02-01")]) == foreign_key_violation
+      expect refused_by([extension_by(other.id, "2028-02-01")]) == office.foreign_key_violation
     }
 
     for write in [

@@ -148,6 +148,7 @@ pub fn store_with_older_key(cycle_id: Int, code: Str) -> Int {
 }
 
 pub const unique_violation: Str = "23505"
+pub const foreign_key_violation: Str = "23503"
 
 // Sends writes straight to the scene's database in one transaction, as another program could.
 // Returns the name of the rule that refused them, or else Postgres's error code, so that a test

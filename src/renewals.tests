@@ -211,7 +211,7 @@ test "the database keeps every cycle, with its dates, and a renewed one as it wa
     ann = add_person("ann")
     _ = office.renew(ann.client, first_cycle(ann, add_program(with_rules: rules(required: 0))))
     cases: [(Sql, Str)] = [
-      ("delete from cycle where id = 1", "cycle_is_kept"),
+      ("delete from cycle where id = 1", "cycle_stays_with_its_certificate"),
       ("delete from cycle where id = 2", "certificate_has_an_open_cycle"),
       ("update cycle set carryover_limit = 5 where id = 1", "renewal_is_final"),
       ("update cycle set starts_on = starts_on - 1 where id = 2", "cycle_keeps_its_place"),
@@ -224,7 +224,8 @@ test "the database keeps every cycle, with its dates, and a renewed one as it wa
     ]
 
     for (write, rule) in cases { expect refused_by([write]) == rule }
-    expect refused_by(["delete from cycle where id = 2", open_next(0)]) == "cycle_is_kept"
+    expect refused_by(["delete from cycle where id = 2", open_next(0)])
+      == "cycle_stays_with_its_certificate"
     expect refused_by(["update cycle set carryover_limit = 5 where id = 2"]) is none
     expect refused_by(["update cycle set renewed_on = null, carried_out = null"])
       == office.unique_violation

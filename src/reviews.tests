@@ -143,7 +143,7 @@ test "the database refuses to take a credit back, or to hold a course twice" {
 
     expect refused_by(["update submission set credited_hours = 1 where id = 1"])
       == "decision_is_only_corrected"
-    expect refused_by(["delete from submission where id = 1"]) == "decision_is_kept"
+    expect refused_by(["delete from submission where id = 1"]) == "decision_stays_with_its_cycle"
     expect refused_by([
       "update submission set course_key = (select course_key from submission where id = 1) where id = 2",
     ]) == office.unique_violation
