@@ -68,6 +68,7 @@ records, while a professional gets 404 for anyone else's. A field with `?` is op
 | `PUT /programs/:id` | Administrator | `cycle_months`, `rules`, `apply_to_current_cycles?` |
 | `POST /certificates` | Administrator | `number`, `holder_id`, `program_id`, `starts_on` |
 | `GET /certificates`, `/certificates/:id` | Holder, staff | `holder_id?` |
+| `DELETE /certificates/:id` | Administrator | Deletes one that was issued by mistake, with its cycle and submissions |
 | `GET /cycles`, `/cycles/:id` | Holder, staff | `certificate_id?` |
 | `GET /cycles/:id/standing` | Holder, staff | |
 | `POST /cycles/:id/extend` | Administrator | `until`, `note`, `extra_hours?`: 0 to 100, in place of any earlier ones |

@@ -226,6 +226,11 @@ pub fn own_submissions(caller: SignedIn<Text>) -> sql.Writable<Submissions> {
 
 pub fn Administrator.submissions(self) -> sql.Rows<Submissions> { all_submissions(@staff) }
 
+// These are for deleting with their certificate.
+pub fn Administrator.uncredited_submissions(self) -> sql.Writable<Submissions, sql.Everyone> {
+  Submissions.whole().for_staff(@staff).where("status <> 'credited'")
+}
+
 pub fn Reviewer.submissions(self) -> sql.Writable<Submissions, sql.Everyone> {
   // A decision or a correction names its reviewer, whose account isn't the holder's. No request
   // chooses that id.

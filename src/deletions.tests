@@ -1,11 +1,173 @@
 // Tests of deleting a certificate.
 import keys
 import sql
-import server/scenarios
-import ./office { add_person, add_program, admin, first_cycle, refused_by, with_server }
+import server/scenarios { Reply, anonymous }
+import server/test_db
+import ./hours { Hours }
+import ./office { Person, add_person, add_program, admin, first_cycle, refused_by, with_server }
 
 with scenarios
 with Keys, keys.KeyChecks = office.test_keys()
+
+data Issued { id: Int, cycle: Int }
+
+fn issue(holder: Person, program: Int, number: Str, starts_on: Str = "2026-06-01") -> Issued {
+  reply = office.issue(holder, program, number, starts_on)
+  Issued { id: reply.int_at("id"), cycle: reply.int_at("cycle_id") }
+}
+
+fn Issued.paths(self) -> List<Text> {
+  ["/certificates/{@id}", "/cycles/{@cycle}", "/cycles/{@cycle}/standing"]
+}
+
+fn submit(holder: Person, under: Issued, code: Str, amount: Hours = 5) -> Reply {
+  office.submit(holder, under.cycle, code, amount, completed_on: "2026-09-01")
+}
+
+fn all_rows() -> List<List<Text?>> {
+  test_db.rows("""
+    select account::text from account union all select program::text from program
+    union all select certificate::text from certificate union all select cycle::text from cycle
+    union all select submission::text from submission order by 1
+    """)
+}
+
+test "a deleted certificate is gone for everyone, and the right one can take its number" {
+  with_server(() => {
+    (ann, rex, program) =
+      (add_person("ann"), add_person("rex", "reviewer"), add_program(months: 24))
+    mistake = issue(ann, program, "RN-1", "2024-02-01")
+    overdue = "/shortfalls?include_overdue=true"
+    expect rex.client.get(overdue).text_at("items.0.deadline") == "2026-01-31"
+
+    expect office.delete_certificate(mistake.id).status() == 204
+    for path in [overdue, "/unrenewed"] { expect rex.client.get(path).json_at("items") == "[]" }
+    for person in [ann, rex] {
+      for path in mistake.paths() { expect person.client.get(path).status() == 404 }
+      for path in ["/certificates", "/cycles"] {
+        expect person.client.get(path).json_at("items") == "[]"
+      }
+    }
+
+    expect office.delete_certificate(mistake.id).status() == 404
+
+    right = office.issue(ann, program, "rn-1", "2026-02-01")
+    expect right.status() == 201 and right.text_at("deadline") == "2028-01-31"
+    expect right.json_at("is_expired") == "false"
+    expect right.int_at("id") != mistake.id and right.int_at("cycle_id") != mistake.cycle
+    for path in mistake.paths() { expect ann.client.get(path).status() == 404 }
+    expect office.renew(ann.client, mistake.cycle).status() == 404
+    expect office.extend(mistake.cycle, "2026-03-01").status() == 404
+  })
+}
+
+test "a certificate's submissions go with it, and their courses can be submitted under another" {
+  with_server(() => {
+    (bo, rex, program) = (add_person("bo"), add_person("rex", "reviewer"), add_program(months: 24))
+    (right, mistake) = (issue(bo, program, "RN-2"), issue(bo, program, "RN-3"))
+    pending = submit(bo, mistake, "A-1").int_at("id")
+    rejected = office.reject(rex, submit(bo, mistake, "A-2").int_at("id")).int_at("id")
+    expect submit(bo, right, "A-1").text_at("code") == "duplicate_course"
+
+    expect office.delete_certificate(mistake.id).status() == 204
+    for person in [bo, rex] {
+      for id in [pending, rejected] {
+        expect person.client.get("/submissions/{id}").status() == 404
+      }
+
+      for path in ["/submissions", "/submissions?status=pending"] {
+        expect person.client.get(path).json_at("items") == "[]"
+      }
+    }
+
+    expect office.credit(rex, pending).status() == 404
+    expect submit(bo, mistake, "A-1").status() == 404
+    expect submit(bo, right, "A-1").status() == 201
+  })
+}
+
+test "a deletion changes no other record, and the number's next holder inherits nothing" {
+  with_server(() => {
+    (cy, di, rex) = (add_person("cy"), add_person("di"), add_person("rex", "reviewer"))
+    program = add_program(months: 24)
+    kept = issue(cy, program, "RN-4")
+    _ = office.credit(rex, submit(cy, kept, "A-1", 12).int_at("id"))
+    _ = office.reject(rex, submit(cy, kept, "A-2").int_at("id"))
+    _ = submit(di, issue(di, program, "RN-6"), "A-1")
+    before = all_rows()
+
+    mistake = issue(cy, program, "RN-5")
+    expect office.extend(mistake.cycle, "2028-06-30").status() == 200
+    expect office.delete_certificate(mistake.id).status() == 204
+    expect all_rows() == before
+
+    held = cy.client.get("/certificates")
+    expect held.int_at("items.size") == 1 and held.text_at("items.0.number") == "RN-4"
+    standing = cy.client.get("/cycles/{kept.cycle}/standing")
+    expect standing.json_at("counted") == "12.00" and standing.json_at("short_by") == "18.00"
+
+    dis = office.issue(di, program, "RN-5", "2026-06-01")
+    expect dis.status() == 201 and dis.text_at("deadline") == "2028-05-31"
+    expect di.client.get("/cycles/{dis.int_at("cycle_id")}").json_at("extensions") == "[]"
+  })
+}
+
+test "only an administrator deletes a certificate" {
+  with_server(() => {
+    (cy, di, rex) = (add_person("cy"), add_person("di"), add_person("rex", "reviewer"))
+    id = issue(di, add_program(months: 24), "RN-5").id
+    for tried in [id, 99] {
+      for other in [di, cy, rex] {
+        expect office.delete_certificate(tried, by: other.client).status() == 403
+      }
+
+      expect office.delete_certificate(tried, by: anonymous()).status() == 401
+    }
+
+    expect di.client.get("/certificates/{id}").status() == 200
+    expect office.delete_certificate(99).status() == 404
+    ada = add_person("ada", "administrator")
+    expect office.delete_certificate(id, by: ada.client).status() == 204
+  })
+}
+
+test "a certificate with credited hours is kept, until a reviewer has canceled them all" {
+  with_server(() => {
+    (ann, rex) = (add_person("ann"), add_person("rex", "reviewer"))
+    mistake = issue(ann, add_program(with_rules: office.rules(self_study_cap: 0)), "RN-1")
+    office.earn(ann, rex, mistake.cycle, "A", 5)
+    office.earn(ann, rex, mistake.cycle, "B", 0.01, "self_study")
+
+    for submission in [1, 2] {
+      before = all_rows()
+      refusal = office.delete_certificate(mistake.id)
+      expect refusal.status() == 409 and refusal.text_at("code") == "has_credited_hours"
+      expect all_rows() == before
+      expect office.correct(rex, submission, 0).status() == 200
+    }
+
+    expect office.delete_certificate(mistake.id).status() == 204
+    expect ann.client.get("/submissions").json_at("items") == "[]"
+  })
+}
+
+test "a certificate that was renewed is kept, whether or not it has credited hours" {
+  has_credit = each(false, true)
+  with_server(() => {
+    (ann, rex) = (add_person("ann"), add_person("rex", "reviewer"))
+    renewed = issue(ann, add_program(with_rules: office.rules(required: 0)), "RN-1", "2026-01-01")
+    next = office.renew(ann.client, renewed.cycle).int_at("next.id")
+    if has_credit { office.earn(ann, rex, next, "A", 5) }
+
+    before = all_rows()
+    refusal = office.delete_certificate(renewed.id)
+    expect refusal.status() == 409 and refusal.text_at("code") == "already_renewed"
+
+    // This one's id is that of the other's open cycle, so a mix-up of the two would show.
+    expect office.delete_certificate(issue(ann, 1, "RN-2").id).status() == 204
+    expect all_rows() == before
+  })
+}
 
 // ## The database's own rules
 

@@ -13,6 +13,7 @@ import ./accounts
 import ./certificates
 import ./cycles
 import ./database
+import ./deletions
 import ./extensions
 import ./programs
 import ./renewals
@@ -33,6 +34,9 @@ claim never uses reviews.save_correction except [reviews.correct]
 // This is the only way to extend a deadline.
 claim never uses extensions.save_extension except [extensions.extend]
 
+// This is the only way to delete a certificate.
+claim never uses deletions.erase except [deletions.delete_certificate]
+
 // Nothing else writes to the database. Before you list another, test who may call it.
 claim never uses Db.write except [
   // These take an Administrator.
@@ -42,6 +46,7 @@ claim never uses Db.write except [
   programs.add_program,
   programs.change_program,
   certificates.issue,
+  deletions.erase,
   extensions.save_extension,
   // These take a Reviewer.
   reviews.decide,
@@ -56,6 +61,7 @@ fn add_routes(edit router: http.Router<Text>) {
   accounts.add_routes(edit router)
   programs.add_routes(edit router)
   certificates.add_routes(edit router)
+  deletions.add_routes(edit router)
   cycles.add_routes(edit router)
   extensions.add_routes(edit router)
   submissions.add_routes(edit router)

@@ -32,6 +32,14 @@ fn set_up_professional(name: Str) -> Customer {
   extension = json.object().put("until", "2027-04-30").put("note", "{name} was ill.")
   _ = admin().post("/cycles/{ready}/extend", extension.finish())
 
+  // One mistake is deleted, and the other is left for the test to delete.
+  _ = office.delete_certificate(office.issue(holder, program, "{name} 6").int_at("id"))
+  _ = office.submit(
+    holder,
+    office.issue(holder, program, "{name} 7").int_at("cycle_id"),
+    "{name} 7",
+  )
+
   for path in ["/certificates", "/cycles", "/submissions"] {
     _ = holder.client.get("{path}?after={holder.client.get("{path}?limit=1").text_at("next")}")
   }
@@ -43,6 +51,7 @@ fn set_up_professional(name: Str) -> Customer {
       "/accounts/*",
       "POST PUT /programs/*",
       "POST /certificates",
+      "DELETE /certificates/:id",
       "/cycles/:id/extend",
       "/submissions/:id/credit",
       "/submissions/:id/reject",

@@ -135,6 +135,10 @@ pub fn extend(
   by.post("/cycles/{cycle_id}/extend", body.finish())
 }
 
+pub fn delete_certificate(id: Int, by: TestClient = admin()) -> Reply {
+  by.delete("/certificates/{id}")
+}
+
 // Stores a pending submission whose key an older version made, and returns its id.
 pub fn store_with_older_key(cycle_id: Int, code: Str) -> Int {
   with db.Pool = db.new_pool(), db.Db = test_db.of_scene() {
