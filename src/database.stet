@@ -398,5 +398,14 @@ pub Migrations is db.Schema {
     ),
     db_rules.drop("cycle_is_kept"),
     db_rules.drop("decision_is_kept"),
+
+    // A deletion looks for its number's other spellings, which `number_is_issued_once` leaves out.
+    db.step(
+      "index_spellings",
+      """
+        create index concurrently if not exists certificate_by_number
+        on certificate (lower(btrim(number) collate "C"), id)
+        """,
+    ),
   ]
 }

@@ -86,3 +86,20 @@ test "an upgrade keeps the spellings of a number that were issued, and issues no
     }
   })
 }
+
+test "a number stays taken until the last of its spellings is deleted" {
+  order = each([1, 2, 3], [1, 3, 2], [2, 1, 3], [3, 2, 1])
+  test_db.run(main.main, Migrations.steps[..26], inserts: [twin_numbers], () => {
+    bo = office.sign_in("bo", 3)
+    expect office.delete_certificate(4).status() == 204  // This has the other number.
+    shown = order.map(id => office.admin().get("/certificates/{id}").body)
+
+    for index, id in order {
+      expect office.issue(bo, 1, "Rn-1").text_at("code") == "number_taken"
+      expect office.admin().get("/certificates/{id}").body == shown[index]
+      expect office.delete_certificate(id).status() == 204
+    }
+
+    expect office.issue(bo, 1, "Rn-1").status() == 201
+  })
+}
