@@ -172,6 +172,11 @@ Cycles is tables.OfMember {
   may_cross = ["extender_id, extender_role"]
 }
 
+pub Cycles is row_ids.Table {
+  Key = Int
+  fn column() -> row_ids.Column { Cycles.whole().ids_in("id") }
+}
+
 pub fn all_cycles(staff: Staff<Text>) -> sql.Rows<Cycles> {
   Cycles.whole().for_staff(staff).read_only()
 }

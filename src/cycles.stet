@@ -7,7 +7,7 @@ import time { Date }
 import server/db { Page, Tx }
 import server/http { MaybeStaff }
 import server/row
-import server/row_ids
+import server/row_ids { Id }
 import server/verbs { Verbs }
 import ./access { Cycles }
 import ./calendar
@@ -21,7 +21,7 @@ pub fn add_routes(edit router: http.Router<Text>) {
 }
 
 pub data Cycle is Row {
-  id: Int,
+  id: Id<Cycles>,
   certificate_id: Int,
   holder_id: Int,
   number: Int,  // A certificate's first cycle is 1.

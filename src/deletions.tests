@@ -1,7 +1,7 @@
 // Tests of deleting a certificate.
 import keys
 import sql
-import server/scenarios { Reply, anonymous }
+import server/scenarios { Reply, TestClient, anonymous }
 import server/test_db
 import ./hours { Hours }
 import ./office { Person, add_person, add_program, admin, first_cycle, refused_by, with_server }
@@ -166,6 +166,36 @@ test "a certificate that was renewed is kept, whether or not it has credited hou
     // This one's id is that of the other's open cycle, so a mix-up of the two would show.
     expect office.delete_certificate(issue(ann, 1, "RN-2").id).status() == 204
     expect all_rows() == before
+  })
+}
+
+// ## Races and retries
+
+test "a write that's repeated after the deletion neither shows a record nor brings it back" {
+  with_server(() => {
+    (ann, _) = (add_person("ann"), add_program())
+    course = `{"provider":"Acme","course_code":"A","category":"live","hours":5,"completed_on":"2027-02-01"}`
+    writes: [(TestClient, Str, Str)] = [
+      (
+        admin(),
+        "/certificates",
+        `{"number":"RN-1","holder_id":2,"program_id":1,"starts_on":"2027-01-01"}`,
+      ),
+      (ann.client, "/cycles/1/submissions", course),
+      (admin(), "/cycles/1/extend", `{"until":"2028-01-31","note":"Was ill."}`),
+    ]
+
+    for (client, path, body) in writes {
+      keyed = client.with_header("idempotency-key", path)
+      for _ in 0..2 { expect keyed.post(path, body).int_at("id") == 1 }
+    }
+
+    expect office.delete_certificate(1).status() == 204
+    for (client, path, body) in writes {
+      expect client.with_header("idempotency-key", path).post(path, body).status() == 409
+    }
+
+    expect admin().get("/certificates").json_at("items") == "[]"
   })
 }
 

@@ -106,7 +106,7 @@ fn page_of(
       holder_name: due.holder_name,
       certificate_id: due.cycle.certificate_id,
       certificate_number: due.certificate_number,
-      cycle_id: due.cycle.id,
+      cycle_id: due.cycle.id.value,
       deadline: due.deadline,
       days_left: time.days_between(today, due.deadline),
       short_by: progress[index].ledger.standing().short_by,

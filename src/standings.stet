@@ -72,7 +72,7 @@ pub fn Progress.check_short(self) {
 
 fn progress_from(cycle: Cycle, tallies: [Tally]) -> Progress {
   // Each of the cycle's own tallies counts once, in its category, and no other cycle's does.
-  spec its_own = tallies.filter(tally => tally.cycle_id == cycle.id)
+  spec its_own = tallies.filter(tally => tally.cycle_id == cycle.id.value)
   claim identical(result.cycle, cycle)
   claim result.pending == its_own.sum(tally => tally.pending)
   claim result.ledger.categories.size == its_own.size
@@ -82,7 +82,7 @@ fn progress_from(cycle: Cycle, tallies: [Tally]) -> Progress {
       and each.make_up == its_own[index].make_up
   }
 
-  own = tallies.filter(tally => tally.cycle_id == cycle.id)
+  own = tallies.filter(tally => tally.cycle_id == cycle.id.value)
   categories = own.map(tally => CategoryHours {
     category: tally.category,
     approved: tally.approved,
