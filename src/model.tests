@@ -40,7 +40,8 @@ fn Terms.cap(self, kind: Kind) -> Few? {
   }
 }
 
-type Status = pending | credited(Int) | rejected | withdrawn
+// One is gone once it's withdrawn, or its certificate is deleted.
+type Status = pending | credited(Int) | rejected | gone
 
 data Entry {
   id: Int,
@@ -77,7 +78,13 @@ fn open_cycle(id: Int, starts_on: Date, terms: Terms, carried: Int) -> Open {
 fn shifted(day: Date, by: Int) -> Date { day.plus_days(by) else panic("a history is short") }
 
 // `terms` has one for each Field, and `open` has one for each Certificate.
-data Model { today: Date, terms: List<Terms>, open: List<Open>, entries: List<Entry> = [] }
+data Model {
+  today: Date,
+  terms: List<Terms>,
+  open: List<Open>,
+  entries: List<Entry> = [],
+  renewals: List<Certificate> = [],
+}
 
 data Count {
   missing: Int,
@@ -139,7 +146,13 @@ fn outcome(reply: Reply) -> Text {
   if reply.status() < 300 { "ok" } else { reply.text_at("code") }
 }
 
-data World { model: Model, holders: List<Person>, rex: Person, program_ids: List<Int> }
+data World {
+  model: Model,
+  holders: List<Person>,
+  rex: Person,
+  program_ids: List<Int>,
+  certificate_ids: List<Int> = [1, 2, 3],
+}
 
 fn World.new(terms: [Terms]) -> World {
   holders = Holder.all.map(holder => add_person(holder.name))
@@ -231,11 +244,10 @@ fn World.end(edit self, position: Int, ending: Ending) {
       Status.credited(part),
     )
     :reject => (office.reject(@rex, entry.id), Status.rejected)
-    :withdraw =>
-      (@holders[Int(entry.holder)].client.delete("/submissions/{entry.id}"), Status.withdrawn)
+    :withdraw => (@holders[Int(entry.holder)].client.delete("/submissions/{entry.id}"), Status.gone)
   }
 
-  if entry.status == :withdrawn {
+  if entry.status == :gone {
     expect reply.status() == 404
   } else if entry.status != :pending {
     expect outcome(reply) == "already_decided"
@@ -256,7 +268,7 @@ fn World.end(edit self, position: Int, ending: Ending) {
 fn World.correct(edit self, position: Int, lessons: Int) {
   entry = @model.entries[position]
   reply = office.correct(@rex, entry.id, in_hours(lessons))
-  if entry.status == :withdrawn {
+  if entry.status == :gone {
     expect reply.status() == 404
     return
   }
@@ -302,6 +314,7 @@ fn World.renew(edit self, certificate: Certificate) {
   expect outcome(reply) == expected
   if expected != "ok" { return }
 
+  @model.renewals.push(certificate)
   @model.open[Int(certificate)] = open_cycle(
     reply.int_at("next.id"),
     shifted(cycle.ends_on, 1),
@@ -342,6 +355,32 @@ fn World.extend(edit self, certificate: Certificate, grace: Grace, extra: Few?) 
   extended.extensions.push((until, extended.extra))
 }
 
+// Deletes a certificate, and issues it again with the same number and first day.
+fn World.reissue(edit self, certificate: Certificate) {
+  (at, field) = (Int(certificate), Int(certificate.field))
+  cycle = @model.open[at]
+  expected = if @model.renewals.has(certificate) {
+    "already_renewed"
+  } else if @model.entries.any(
+    entry => entry.cycle_id == cycle.id and entry.status is :credited(_)
+  ) {
+    "has_credited_hours"
+  } else {
+    "ok"
+  }
+
+  expect outcome(office.delete_certificate(@certificate_ids[at])) == expected
+  if expected != "ok" { return }
+
+  for edit entry in @model.entries {
+    if entry.cycle_id == cycle.id { entry.status = :gone }
+  }
+
+  id = first_cycle(@holders[Int(certificate.holder)], @program_ids[field], certificate.first_day)
+  @certificate_ids[at] = admin().get("/cycles/{id}").int_at("certificate_id")
+  @model.open[at] = open_cycle(id, cycle.starts_on, @model.terms[field], carried: 0)
+}
+
 fn World.set_terms(edit self, field: Field, new: Terms, is_now: Bool) {
   reached = Certificate.all.filter(
     each => is_now and each.field == field and @model.today <= @model.open[Int(each)].ends_on
@@ -369,10 +408,12 @@ fn World.wait_until(edit self, day: Date) {
 
 fn World.compare(self) {
   listed = @rex.client.get("/certificates")
+  expect listed.int_at("items.size") == Certificate.all.size
   for index, certificate in Certificate.all {
     cycle = @model.open[index]
-    expect listed.text_at("items.{index}.deadline") == "{cycle.deadline}"
-    expect listed.json_at("items.{index}.is_expired") == "{cycle.deadline < @model.today}"
+    row = @certificate_ids.count(id => id < @certificate_ids[index])
+    expect listed.text_at("items.{row}.deadline") == "{cycle.deadline}"
+    expect listed.json_at("items.{row}.is_expired") == "{cycle.deadline < @model.today}"
     @compare_dates(cycle)
 
     count = @model.count(cycle)
@@ -415,7 +456,9 @@ fn World.compare_dates(self, cycle: Open) {
 // Nothing is ever missing from a submission's corrections, and its hours are the last one's.
 fn World.compare_submissions(self) {
   listed = @rex.client.get("/submissions")
-  for index, entry in @model.entries.filter(entry => entry.status != :withdrawn) {
+  stored = @model.entries.filter(entry => entry.status != :gone)
+  expect listed.int_at("items.size") == stored.size
+  for index, entry in stored {
     expect listed.json_at("items.{index}.credited_hours")
       == if entry.status is :credited(lessons) { "{in_hours(lessons)}" } else { "null" }
     expect listed.json_at("items.{index}.is_make_up") == "{entry.is_make_up}"
@@ -461,6 +504,7 @@ type Action =
   | wait_for_deadline(Certificate, is_past: Bool)
   | extend(Certificate, Grace, extra: Few?)
   | make_up(Certificate, Kind, Length, Ending?)
+  | reissue(Certificate)
 
 type Actions = List<Action> where it.size <= 24
 
@@ -494,6 +538,7 @@ fn World.perform(edit self, action: Action) {
     :wait_for_deadline(certificate, is_past) =>
       @wait_until(@date(certificate, if is_past { :after_deadline } else { :deadline }))
     :extend(certificate, grace, extra) => @extend(certificate, grace, extra)
+    :reissue(certificate) => @reissue(certificate)
 
     // Nor would it often bring an extension, a passed end and a later course together.
     :make_up(certificate, kind, length, then) => {
@@ -566,5 +611,22 @@ test "the server agrees with the model on a make-up, as the hours around it chan
     :renew(:anns_nursing),
     :submit(:anns_nursing, 1, :live, 1, :first, :credit),
     :submit(:anns_nursing, 2, :live, 1, :first, :credit),
+  ])
+}
+
+test "the server agrees with the model on a deletion, however its submission ended" {
+  terms = Terms { required: 3, limit: 2, self_study_cap: 4, online_cap: none, months: 2 }
+  endings: [Ending?] = [none, :credit, :reject, :withdraw]
+  ending = each(endings)
+  play(terms, terms, [
+    :earn(:bos_nursing, :live, 2),
+    :submit(:anns_nursing, 0, :live, 4, :first, ending),
+    :extend(:anns_nursing, :a_month, 1),
+    :reissue(:anns_nursing),
+    :submit(:anns_law, 0, :live, 2, :first, :credit),
+    :correct(1, 0),
+    :reissue(:anns_nursing),
+    :catch_up_and_renew(:anns_nursing, extra: 1),
+    :reissue(:anns_nursing),
   ])
 }

@@ -11,6 +11,8 @@ with Keys, keys.KeyChecks = office.test_keys()
 
 data Cast { ann: Person, bo: Person, rex: Person, program: Int, anns_cycle: Int, bos_cycle: Int }
 
+const anns_certificate = 1
+
 // Bo has enough hours to renew.
 fn set_up() -> Cast {
   (ann, bo, rex) = (add_person("ann"), add_person("bo"), add_person("rex", "reviewer"))
@@ -26,6 +28,7 @@ fn Cast.have_bo_try_everything(self, anns_submission: Int) {
   _ = office.submit(@bo, @anns_cycle, "B", category: "unknown")
   _ = office.renew(@bo.client, @anns_cycle)
   _ = office.extend(@anns_cycle, "2028-01-15", by: @bo.client)
+  _ = office.delete_certificate(anns_certificate, by: @bo.client)
   _ = @bo.client.delete("/submissions/{anns_submission}")
   _ = office.credit(@bo, anns_submission, `{"hours":6}`)
   _ = office.reject(@bo, anns_submission)
@@ -113,6 +116,21 @@ test "Bo can't tell whether Ann's deadline was extended" {
       owner: cast.ann.client,
       outsiders: [cast.bo.client, anonymous()],
       () => office.extend(cast.anns_cycle, "2028-01-31", 3),
+    )
+    cast.have_bo_try_everything(id)
+    worlds.also_get(filters)
+  })
+}
+
+test "Bo can't tell whether Ann's certificate was deleted" {
+  set_time_limit(5m)
+  two_worlds.run(with_server, worlds => {
+    cast = set_up()
+    id = office.submit(cast.ann, cast.anns_cycle, "B", 7).int_at("id")
+    _ = worlds.secretly(
+      owner: cast.ann.client,
+      outsiders: [cast.bo.client, anonymous()],
+      () => office.delete_certificate(anns_certificate),
     )
     cast.have_bo_try_everything(id)
     worlds.also_get(filters)
