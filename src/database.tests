@@ -1,5 +1,6 @@
 import keys
 import sql
+import tasks
 import server/scenarios
 import server/test_db
 import ./main
@@ -101,5 +102,18 @@ test "a number stays taken until the last of its spellings is deleted" {
     }
 
     expect office.issue(bo, 1, "Rn-1").status() == 201
+  })
+}
+
+test "a number stays taken while two of its three spellings are deleted at once" {
+  test_db.run(main.main, Migrations.steps[..26], inserts: [twin_numbers], () => {
+    bo = office.sign_in("bo", 3)
+    statuses = simulate(only: [], () => tasks.map_index(3, i => match i {
+      0 => office.issue(bo, 1, "Rn-1").status()
+      else => office.delete_certificate(i).status()
+    }))
+
+    expect statuses == [409, 204, 204]
+    expect office.issue(bo, 1, "Rn-1").text_at("code") == "number_taken"
   })
 }

@@ -1,6 +1,7 @@
 // Tests of deleting a certificate.
 import keys
 import sql
+import tasks
 import server/scenarios { Reply, TestClient, anonymous }
 import server/test_db
 import ./hours { Hours }
@@ -170,6 +171,68 @@ test "a certificate that was renewed is kept, whether or not it has credited hou
 }
 
 // ## Races and retries
+
+// Each has the statuses that it and the deletion get if it comes first.
+table Rival | own: Int | deletion: Int {
+  submit    | 201      | 204
+  extend    | 200      | 204
+  credit    | 200      | 409
+  renew     | 201      | 409
+  delete    | 204      | 404
+}
+
+test "a write that races a deletion gets 404, goes with the certificate, or keeps all of it" {
+  // Each wins if it starts far enough ahead.
+  (rival, delayed, delay) = (each(Rival.all), each(0, 1), each(0ms, 10ms, 60ms))
+  with_server(() => {
+    (ann, rex) = (add_person("ann"), add_person("rex", "reviewer"))
+    program = add_program(with_rules: office.rules(required: 0))
+    before = all_rows()
+    mistake = issue(ann, program, "RN-1")
+    _ = office.reject(rex, submit(ann, mistake, "A").int_at("id"))
+    if rival == :credit { _ = submit(ann, mistake, "B") }
+
+    statuses = simulate(only: [], () => tasks.map_index(2, i => {
+      if i == delayed and delay > 0ms { _ = tasks.sleep(delay) }
+      reply = match if i == 0 { rival } else { Rival.delete } {
+        :submit => submit(ann, mistake, "B")
+        :extend => office.extend(mistake.cycle, "2027-06-30")
+        :credit => office.credit(rex, 2)
+        :renew => office.renew(ann.client, mistake.cycle)
+        :delete => office.delete_certificate(mistake.id)
+      }
+
+      reply.status()
+    }))
+
+    expect statuses == [404, 204] or statuses == [rival.own, rival.deletion]
+    if statuses[1] == 409 {
+      for path in mistake.paths() { expect ann.client.get(path).status() == 200 }
+      expect ann.client.get("/submissions/1").status() == 200
+    } else {
+      expect all_rows() == before
+    }
+  })
+}
+
+test "a certificate is deleted whole or not at all, whatever fails, and a retry finishes the job" {
+  with_server(() => {
+    (ann, rex, program) = (add_person("ann"), add_person("rex", "reviewer"), add_program())
+    without_it = all_rows()
+    mistake = issue(ann, program, "RN-1")
+    _ = office.reject(rex, submit(ann, mistake, "A").int_at("id"))
+    _ = submit(ann, mistake, "B")
+    with_it = all_rows()
+
+    retrying = admin().with_header("idempotency-key", "k")
+    reply = simulate(() => office.delete_certificate(mistake.id, by: retrying))
+    left = all_rows()
+    expect left == without_it or (left == with_it and reply.end is not :status(204))
+
+    expect office.delete_certificate(mistake.id, by: retrying).status() == 204
+    expect all_rows() == without_it
+  })
+}
 
 test "a write that's repeated after the deletion neither shows a record nor brings it back" {
   with_server(() => {

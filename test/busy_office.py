@@ -91,6 +91,11 @@ def check():
         until = date.fromisoformat(ok(ann, "GET", path)["ends_on"]) + timedelta(days=1)
         ok(ADMIN, "POST", f"{path}/extend", {"until": str(until), "note": "Was ill."}, copy=1)
 
+    def delete():
+        certificate = ok(ann, "GET", f"/cycles/{unused.pop()}")["certificate_id"]
+        assert call(ADMIN, "DELETE", f"/certificates/{certificate}", copy=1)[0] == 204
+        issue(holder, program)
+
     # Each kind has its own thread, so one that waits for the change doesn't stop the others.
     writes = [
         lambda: decide("credit"),
@@ -100,6 +105,7 @@ def check():
         lambda: ok(ann, "POST", f"/cycles/{unused.pop()}/renew", copy=1),
         lambda: issue(holder, program),
         extend,
+        delete,
     ]
 
     def repeat(write):
