@@ -16,7 +16,7 @@ import ./inputs { Paging }
 import ./programs { Program, Rules }
 
 pub fn add_routes(edit router: http.Router<Text>) {
-  router.read("GET /cycles", list_cycles)
+  router.with(inputs.reads_notes, group => group.read("GET /cycles", list_cycles))
   router.read("GET /cycles/:id", show_cycle)
 }
 

@@ -13,8 +13,10 @@ import ./inputs { Paging }
 import ./standings
 
 pub fn add_routes(edit router: http.Router<Text>) {
-  router.query("GET /shortfalls", list_shortfalls)
-  router.query("GET /unrenewed", list_unrenewed)
+  router.with(inputs.reads_notes, group => {
+    group.query("GET /shortfalls", list_shortfalls)
+    group.query("GET /unrenewed", list_unrenewed)
+  })
 }
 
 // As long as the longest cycle.

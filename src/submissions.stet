@@ -19,7 +19,7 @@ import ./standings
 import ./timeouts
 
 pub fn add_routes(edit router: http.Router<Text>) {
-  router.read("GET /submissions", list_submissions)
+  router.with(inputs.reads_notes, group => group.read("GET /submissions", list_submissions))
   router.read("GET /submissions/:id", show_submission)
   router.with(compares_courses, group => group.change("POST /cycles/:id/submissions", submit))
   router.change("DELETE /submissions/:id", withdraw)
