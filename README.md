@@ -3,8 +3,8 @@
 An HTTP service on Postgres. Professionals submit course hours, reviewers credit or reject them, and
 a certificate renews when its cycle has enough. Until then, a reviewer can correct a credit.
 Administrators set each program's required hours, category caps and carryover limit, and can extend
-a cycle's deadline. Staff can list who is near a deadline and still short, and who has the hours but
-hasn't renewed.
+a cycle's deadline or delete a certificate that was issued by mistake. Staff can list who is near a
+deadline and still short, and who has the hours but hasn't renewed.
 
 ## How hours are counted
 1. **Caps come first.** Credited hours above a category's cap count toward nothing.
@@ -107,7 +107,10 @@ Every submission shows its `corrections`, oldest first, each with `from`, `to`, 
 - **Renewing early closes the cycle,** so a course taken in the rest of its dates counts for nothing.
 - **A credit can be corrected 20 times, and only until its cycle is renewed.** After the twentieth it
   can't even be canceled. A rejection can't be corrected, but the course can be submitted again.
-- **A certificate's holder, start date and number can't be changed,** and it can't be revoked.
+- **A certificate's holder, start date and number can't be changed.** Delete it, which can't be undone,
+  and issue the right one.
+- **A certificate that has been renewed can't be deleted or revoked.** One with credited hours can only
+  be deleted once a reviewer has corrected each credit to 0.
 - **Ids come from counters that everyone shares.** The gaps between your own show how many records
   were added meanwhile, though not whose they are or what's in them.
 - **Administrators are trusted with reviewers' tokens.** One can make a token for any reviewer, and
@@ -147,6 +150,9 @@ Every submission shows its `corrections`, oldest first, each with `from`, `to`, 
 - The check of a correction passes exactly when the submission has credited hours and fewer than 20
   corrections, its cycle is open, and the new hours are different and no more than were submitted.
   The route saves no correction in a renewed cycle, or for more hours than were submitted.
+- The check of a deletion passes exactly when the certificate's open cycle is its first, and has no
+  credited submissions. The route deletes only after that check has passed. Finding that cycle and
+  counting its credits are only tested.
 - The check for an administrator passes only administrators, and the one for a reviewer only
   reviewers. The check for a renewal refuses reviewers.
 - Apart from migrations, only the functions that src/main.stet lists write to our tables.
@@ -160,20 +166,23 @@ each route makes the right check, and that a token finds the right account are o
   leaves nothing pending.
 - A certificate is a professional's, and has exactly one open cycle. Each later cycle begins the day
   after the last one's `ends_on`, with the hours that it carried out.
-- No cycle is deleted, or has its start, `ends_on` or carried hours changed. A renewed one can't be
-  changed at all, and takes no more submissions.
+- No cycle has its start, `ends_on` or carried hours changed. A renewed one can't be changed or
+  deleted at all, and takes no more submissions.
+- A cycle is only deleted along with its certificate, and a certificate along with all of its cycles
+  and submissions.
 - A cycle begins with no extension. Its deadline and extra hours change only along with one more
   extension that has them and names an administrator, and the earlier ones stay as they were. Its
   deadline never moves earlier, or more than 365 days past `ends_on`.
 - A course was completed by its cycle's deadline, and is marked as a make-up exactly if that was after
   `ends_on`.
 - A submission begins as pending, and its cycle, course, category, hours and date never change. Its
-  decision names an account that's a reviewer, and roles don't change. Once it's decided, it can't be
-  deleted, and only a correction changes it.
+  decision names an account that's a reviewer, and roles don't change. Once it's decided, only a
+  correction changes it. A credited one can't be deleted, and a rejected one only with its cycle.
 - Credited hours change only in an open cycle, and along with one more correction that has the old and
   new hours and names a reviewer. The first decision and the earlier corrections stay as they were.
 - No two certificates have spellings of one number, unless one is marked as an older twin. The
-  upgrade marks those that were already stored.
+  upgrade marks those that were already stored. That the next loses its mark when the oldest is
+  deleted, so that the number stays taken, is only tested.
 - A professional has at most one pending or credited submission for each course key.
 
 The database can't tell who is writing, so plain SQL can still decide or correct in a real
@@ -184,7 +193,7 @@ or mark a twin.
 - That one professional learns nothing of another's records. Scenes are played twice, with one
   person's records changed, and the other has to get the same bytes from every route. That doesn't
   cover timing, or the gaps between ids (see Limits). A generated test tries each route as each
-  role, and a scene does that for credit and reject, which only work once.
+  role, and a scene does that for credit, reject and deleting a certificate, which only work once.
 - That two spellings of a course get one key. That's tried on all of Unicode's symbols, punctuation,
   blanks, invisible characters and changes of case, on five alphabets' accents, and on a list of
   look-alike letters. The server compares courses that were stored under an older key, also before it
@@ -193,9 +202,12 @@ or mark a twin.
   standing follow a correction or an extension, when a certificate shows as expired, when a make-up
   gets `not_short`, and changes of rules. Generated histories of three certificates, in which
   deadlines pass, are compared with a plain model.
+- That a deletion frees the certificate's number and courses, and changes nothing that's shown of
+  any other.
 - Races, crashes and retries, in simulations and in scripts that race two real servers. Both race a
-  renewal against a correction, and against an extension. One script changes a large program's rules
-  while the office is at work, and needs psql.
+  renewal against a correction, and against an extension, and a deletion against a submission, a
+  credit, an extension and a renewal. One script changes a large program's rules while the office is
+  at work, and needs psql.
 
 **Left to reviewers:** that a course was really taken, is in the category that's claimed, and isn't
 an earlier one under another name. That includes a look-alike that isn't on the list, such as the
