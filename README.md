@@ -125,40 +125,47 @@ Every submission shows its `corrections`, oldest first, each with `from`, `to`, 
   lower-case letters, digits and underscores. Other names have up to 200 characters, and notes 2,000.
 
 ## What's proved, checked and tested
-**Proved,** given today's date, and the rows and totals of hours read from the database:
+**Proved,** given today's date and what's read from the database, including each category's total hours:
 - A category counts for its credited hours or its cap, whichever is less. The shortfall and the
-  carryover are worked out from those capped hours, as described above.
+  carryover are worked out from those capped hours, as described above. How a standing splits carried
+  hours into `carried_spent` and `carried_expiring` is only tested.
 - The carryover is never more than the limit, or than the cycle's own capped hours, so carried hours
   can't roll on. No hour both meets the requirement and carries over.
 - The carryover is what it would be without make-up hours, so someone who needed them carries nothing.
   A standing's `make_up` is what they add to `counted`.
-- A renewal is judged, and a standing is shown, by that cycle's own requirement, caps, limit and
-  carried hours, and its latest extension's extra hours.
-- A renewal is approved exactly when capped and carried hours meet the requirement with its extra
-  hours, nothing is pending, and the cycle has begun and is still open. Only an approved cycle is
-  closed. The same certificate's next cycle then opens the day after its `ends_on`, with the approved
-  carryover.
-- The check of an extension passes exactly when the cycle is open and has fewer than 20, and the date
-  is 1 to 365 days after `ends_on` and not before the deadline. The route saves none in a renewed
-  cycle or with an earlier deadline, and saves the extra hours that were given, or else the last ones.
+- A renewal and a standing both use that cycle's own requirement, caps, limit and carried hours, and
+  its latest extension's extra hours.
+- A renewal is approved exactly when the cycle has begun, is still open, has nothing pending, and has
+  enough capped and carried hours for its requirement and extra hours. Only then is it closed. The
+  certificate's next cycle begins the day after its `ends_on`, with the approved carryover.
 - A first cycle starts on the date that was asked for, with nothing carried in. Each cycle opens
-  under the program's rules, and ends the day before its anniversary, or at the end of a month that's
+  under the program's rules. It ends the day before its anniversary, or at the end of a month that's
   too short to have one.
-- The check of a submission passes exactly when its cycle is open and has its category, and it was
-  completed between the cycle's start and its deadline, and no later than today. The further check
-  for a make-up passes exactly when the cycle is short. Which courses are make-ups is only tested.
-- The check of a correction passes exactly when the submission has credited hours and fewer than 20
-  corrections, its cycle is open, and the new hours are different and no more than were submitted.
-  The route saves no correction in a renewed cycle, or for more hours than were submitted.
-- The check of a deletion passes exactly when the certificate's open cycle is its first, and has no
-  credited submissions. The route deletes only after that check has passed. Finding that cycle and
-  counting its credits are only tested.
-- The check for an administrator passes only administrators, and the one for a reviewer only
-  reviewers. The check for a renewal refuses reviewers.
-- Apart from migrations, only the functions that src/main.stet lists write to our tables.
+- No extension is saved in a renewed cycle, or moves a deadline earlier. It has the extra hours that
+  were given, or else the last ones.
+- A correction is saved only after a check that the cycle is open, and that the hours are no more than
+  were submitted. That it's saved to the submission that was checked is only tested.
+- A certificate is deleted only after a check that its open cycle is its first, and has no credited
+  submissions. Finding that cycle and counting its credits are only tested.
+- Apart from setting up and upgrading its tables, the service only writes to them through the
+  functions that src/main.stet lists.
 
-The proofs stop at SQL and JSON. That a statement reads or saves the right rows and values, that
-each route makes the right check, and that a token finds the right account are only tested.
+These checks are also proved to give the right answer. A request that passes one may still be refused
+for another reason, as a repeated course is.
+
+| The check of | Passes exactly when |
+|-|-|
+| A submission | The cycle is open and accepts its category. The course was completed between the cycle's start and its deadline, and no later than today. |
+| A make-up | The cycle is short. |
+| A correction | The submission is credited and has fewer than 20 corrections, and its cycle is open. The new hours are different, and no more than were submitted. |
+| An extension | The cycle is open and has fewer than 20 extensions. The date is 1 to 365 days after `ends_on`, and not before the deadline. |
+| A deletion | The certificate's open cycle is its first, and has no credited submissions. |
+| An administrator or a reviewer | The caller has that role. |
+| Who may renew | The caller is an administrator, or isn't staff. |
+
+**The proofs stop there.** These are only tested: that each route makes the right checks, that the
+right rows are read, added up and saved, that requests and replies carry the right values, which
+courses are make-ups, whose account a token opens, and that reviewers count as staff.
 
 **Checked by the database at every commit,** whichever program writes, unless it removes the checks:
 - A renewal has enough hours, for its extra hours too, and the right carryover, with no make-ups in
@@ -180,10 +187,11 @@ each route makes the right check, and that a token finds the right account are o
   correction changes it. A credited one can't be deleted, and a rejected one only with its cycle.
 - Credited hours change only in an open cycle, and along with one more correction that has the old and
   new hours and names a reviewer. The first decision and the earlier corrections stay as they were.
-- No two certificates have spellings of one number, unless one is marked as an older twin. The
-  upgrade marks those that were already stored. That the next loses its mark when the oldest is
-  deleted, so that the number stays taken, is only tested.
-- A professional has at most one pending or credited submission for each course key.
+- No two certificates have spellings of one number, such as RN-1 and rn-1, apart from those that were
+  stored before this rule, which are marked as twins. That their number stays taken until the last
+  of them is deleted is only tested.
+- A professional has at most one pending or credited submission for each course key, which the server
+  makes from the provider and the code.
 
 The database can't tell who is writing, so plain SQL can still decide or correct in a real
 reviewer's name, extend in a real administrator's, change an open cycle's rules, make up a course key,
@@ -197,7 +205,8 @@ or mark a twin.
 - That two spellings of a course get one key. That's tried on all of Unicode's symbols, punctuation,
   blanks, invisible characters and changes of case, on five alphabets' accents, and on a list of
   look-alike letters. The server compares courses that were stored under an older key, also before it
-  raises a credit, and the database doesn't.
+  raises a credit, and the database doesn't. A few symbols for letters, such as 🅐, are known to get
+  past the key (see REVIEWS.md).
 - Who is on the shortfall and unrenewed lists and the hours that they show, that those and the
   standing follow a correction or an extension, when a certificate shows as expired, when a make-up
   gets `not_short`, and changes of rules. Generated histories of three certificates, in which
