@@ -6,7 +6,7 @@ stored data.
 
 ### What I tried
 All of this was on the built program, with two copies sharing one Postgres.
-- 14,400 random submissions, decisions, corrections, extensions, renewals and changes of rules, many
+- 12,215 random submissions, decisions, corrections, extensions, renewals and changes of rules, many
   on a boundary date. Every refusal and standing, and both staff lists, matched a model of my own.
 - Odd dates, amounts, text, JSON and query strings, another time zone, a stranger, a revoked token,
   and deleting a certificate between two pages of a list.
