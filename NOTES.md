@@ -1,12 +1,5 @@
 # Notes
 
-## Open questions for the owner
-- **May an administrator delete a certificate that has been renewed, or has credited hours?** The
-  ticket makes no exception, but that would take back a renewal, or remove hours with no correction,
-  against rule 6. Its courses could then be credited again, against rule 4. So it gets 409. If it was
-  never renewed, a reviewer can cancel its credits, and then it can be deleted. Those corrections go
-  with it, as its extensions do, so the holder no longer sees them.
-
 ## Rules that must always hold
 1. My certificate renews only when my approved and carried hours meet the requirement.
 2. Hours above a category's cap count toward neither my renewal nor my carryover.
@@ -85,8 +78,8 @@
   this rule keep working. Their number stays taken until the last of them is deleted.
 - Deleting a certificate is refused with the first of these that applies: `already_renewed` if it has
   ever been renewed, and `has_credited_hours` if a submission is credited, even one that counts for
-  nothing under a cap. Otherwise its cycle, extensions and submissions go with it, which frees its
-  number and its courses. Their ids are never used again.
+  nothing under a cap. Otherwise its cycle, extensions and submissions go with it, including canceled
+  credits and their corrections. That frees its number and its courses. Their ids are never used again.
 - A write that's repeated with its `Idempotency-Key` gets 409 if its reply showed a certificate, cycle
   or submission that has since been deleted, and isn't done again.
 - An account has one role, which doesn't change. Only a professional can hold a certificate.
