@@ -74,6 +74,42 @@ test "a course that's stored under an older key is still its holder's, until it'
   })
 }
 
+test "a letter or a number in a circle or a square is a repeat of the plain one, and of no other" {
+  with_server(() => {
+    (ann, bo, program) = (add_person("ann"), add_person("bo"), add_program())
+    (anns, bos) = (first_cycle(ann, program), first_cycle(bo, program))
+    for code in ["Part A", "Part 1", "Part 10", "ETH-101"] {
+      expect office.submit(ann, anns, code).status() == 201
+    }
+
+    for code in ["Part 🅐", "Part 🅰", "Part A©", "Part ❶", "Part ➀", "Part ❿", "🅴🆃🅷-101"] {
+      refused = office.submit(ann, anns, code)
+      expect refused.status() == 409 and refused.text_at("code") == "duplicate_course"
+    }
+
+    expect office.submit(ann, anns, "Part 🅱").status() == 201
+    expect office.submit(ann, anns, "Part B").text_at("code") == "duplicate_course"
+    for code in ["Part 🅰", "Part 🅱"] { expect office.submit(bo, bos, code).status() == 201 }
+  })
+}
+
+test "a stored course is a repeat of what it spells today, and not of what its key was made from" {
+  with_server(() => {
+    ann = add_person("ann")
+    cycle = first_cycle(ann, add_program())
+    expect office.refused_by([
+      """
+        insert into submission (cycle_id, holder_id, provider, course_code, course_key, key_version,
+          category, hours, completed_on)
+        values ({cycle}, {ann.id}, 'Acme', 'Part 🅰', sha256('acme part'), 3, 'live', 5, '2027-02-01')
+        """,
+    ]) is none
+
+    expect office.submit(ann, cycle, "Part A").text_at("code") == "duplicate_course"
+    for code in ["Part 🅱", "Part"] { expect office.submit(ann, cycle, code).status() == 201 }
+  })
+}
+
 // This character grows the most when it's normalized.
 fn longest_code(number: Int) -> Text { "\u{fdfa}".repeat(200 - "{number}".size) + "{number}" }
 
