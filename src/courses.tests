@@ -78,6 +78,47 @@ test "no invisible character makes a new course, even between digits" {
   }
 }
 
+// Returns each letter from A to Z and whole number that Unicode has in a circle or a square, with
+// its plain spelling.
+fn enclosed_spellings() -> Map<Char, Text> {
+  var spellings = Map<Char, Text>.of_pairs([('🄫', "C"), ('🄬', "R"), ('🆥', "d"), ('🔟', "10")])
+  for alphabet in [
+    "ⒶⒷⒸⒹⒺⒻⒼⒽⒾⒿⓀⓁⓂⓃⓄⓅⓆⓇⓈⓉⓊⓋⓌⓍⓎⓏ", "ⓐⓑⓒⓓⓔⓕⓖⓗⓘⓙⓚⓛⓜⓝⓞⓟⓠⓡⓢⓣⓤⓥⓦⓧⓨⓩ", "🄰🄱🄲🄳🄴🄵🄶🄷🄸🄹🄺🄻🄼🄽🄾🄿🅀🅁🅂🅃🅄🅅🅆🅇🅈🅉",
+    "🅐🅑🅒🅓🅔🅕🅖🅗🅘🅙🅚🅛🅜🅝🅞🅟🅠🅡🅢🅣🅤🅥🅦🅧🅨🅩", "🅰🅱🅲🅳🅴🅵🅶🅷🅸🅹🅺🅻🅼🅽🅾🅿🆀🆁🆂🆃🆄🆅🆆🆇🆈🆉",
+  ] {
+    for index, c in alphabet.char_list() { spellings[c] = "{Char(u8(index) + 'A')}" }
+  }
+
+  for (numbers, first, step) in [
+    ("⓪①②③④⑤⑥⑦⑧⑨⑩⑪⑫⑬⑭⑮⑯⑰⑱⑲⑳", 0, 1),
+    ("㉑㉒㉓㉔㉕㉖㉗㉘㉙㉚㉛㉜㉝㉞㉟㊱㊲㊳㊴㊵㊶㊷㊸㊹㊺㊻㊼㊽㊾㊿", 21, 1),
+    ("⓿❶❷❸❹❺❻❼❽❾❿⓫⓬⓭⓮⓯⓰⓱⓲⓳⓴", 0, 1),
+    ("🄋➀➁➂➃➄➅➆➇➈➉", 0, 1),
+    ("🄌➊➋➌➍➎➏➐➑➒➓", 0, 1),
+    ("⓵⓶⓷⓸⓹⓺⓻⓼⓽⓾", 1, 1),
+    ("㉈㉉㉊㉋㉌㉍㉎㉏", 10, 10),
+  ] {
+    for index, c in numbers.char_list() { spellings[c] = "{first + index * step}" }
+  }
+
+  spellings
+}
+
+test "a letter or a number in a circle or a square counts as the plain one, whatever is beside it" {
+  (left, right) = (each("", "x", "1", "1."), each("", "x", "1", ".1", "\u{301}", "\u{fe0f}"))
+  var pairs = enclosed_spellings().map((c, plain) => ("{c}", plain))
+
+  // These marks draw a circle, a square or a key around the character before them.
+  for mark in ["\u{20dd}", "\u{20de}", "\u{20e3}", "\u{fe0f}\u{20e3}"] {
+    for c in "AZ0123456789".chars { pairs.push(("{c}{mark}", "{c}")) }
+  }
+
+  in_context = pairs.map(((enclosed, plain)) => ("{left}{enclosed}{right}", "{left}{plain}{right}"))
+  expect in_context.filter(((typed, meant)) => key(typed, typed) != key(meant, meant)) == []
+}
+
+expect key("Acme©®℗", "1") == key("Acme", "1")
+
 // These are other ways to write characters that count, such as №, Ⓐ, ㈱ and the radical ⼈.
 fn is_spelled_out(c: Char) -> Bool {
   c is '₨' | '℀' | '℁' | '℃' | '℅' | '℆' | '℉' | '№' | '℡' | '℻' | '⩵' | '⩶' | '゛' | '゜'
@@ -88,7 +129,9 @@ fn is_spelled_out(c: Char) -> Bool {
 
 test "a symbol makes a new course only if it's a sign that counts, or spells something" {
   allowed = ("#$%&*+<=>@".char_list() + [' ']).map(sign => key("Acme{sign}", "1"))
-  symbols = chars_that_are("Symbol") + chars_that_are("Punctuation")
+  enclosed = enclosed_spellings()
+  symbols =
+    (chars_that_are("Symbol") + chars_that_are("Punctuation")).filter(c => not enclosed.has(c))
   expect symbols.filter(c => not is_spelled_out(c) and not allowed.has(key("Acme{c}", "1"))) == []
   for c in symbols.filter(is_spelled_out) {
     expect key("{c}", "1") == key(unicode.nfkc("{c}"), "1")
