@@ -38,6 +38,9 @@
   trademark sign. Ł is L, and Œ is OE. A common Greek or Cyrillic letter whose capital looks Latin
   counts as that Latin letter, and digits are the same in every script. A rejected or withdrawn
   course may be submitted again.
+- A letter from A to Z or a whole number in a circle or a square, filled or not, counts as that letter
+  or number, in stored courses too. That includes a keycap, such as 🔟. Signs that are only drawn that
+  way, such as ©, ®, ℗, 🆭 and 🆊, are ignored, and so are words such as 🆕.
 - If two spellings of a course were submitted before they counted as one, only one can be credited.
   If both were already credited, both stay until a reviewer cancels one, and neither can be raised.
 - A course that's partly credited, or is over a cap, is used up. Its other hours can't be resubmitted.

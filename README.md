@@ -203,10 +203,9 @@ or mark a twin.
   cover timing, or the gaps between ids (see Limits). A generated test tries each route as each
   role, and a scene does that for credit, reject and deleting a certificate, which only work once.
 - That two spellings of a course get one key. That's tried on all of Unicode's symbols, punctuation,
-  blanks, invisible characters and changes of case, on five alphabets' accents, and on a list of
-  look-alike letters. The server compares courses that were stored under an older key, also before it
-  raises a credit, and the database doesn't. A few symbols for letters, such as 🅐, are known to get
-  past the key (see REVIEWS.md).
+  blanks, invisible characters and changes of case, on five alphabets' accents, and on lists of
+  look-alike letters, and of letters and numbers in circles and squares. The server compares courses
+  that were stored under an older key, also before it raises a credit, and the database doesn't.
 - Who is on the shortfall and unrenewed lists and the hours that they show, that those and the
   standing follow a correction or an extension, when a certificate shows as expired, when a make-up
   gets `not_short`, and changes of rules. Generated histories of three certificates, in which
@@ -220,4 +219,4 @@ or mark a twin.
 
 **Left to reviewers:** that a course was really taken, is in the category that's claimed, and isn't
 an earlier one under another name. That includes a look-alike that isn't on the list, such as the
-letter O for a zero.
+letter O for a zero, and other ways of writing a course, such as `1 1/2` for `1½`.

@@ -4,12 +4,13 @@ import text_search
 import unicode
 
 // Each stored key has the version that made it. Raise this with any change to how keys are made.
-pub const key_version = 3
+pub const key_version = 4
 
 // Returns a key that's the same for one provider's course, however it's typed.
 pub fn key(provider: Str, code: Str) -> List<u8> {
-  // Neither part has a space left in it, so no two pairs join into the same text.
-  copy sha256.sha256("{plain_spelling(provider)} {plain_spelling(code)}")[..]
+  // Neither part has a space left in it, so no two pairs join into the same text. The version keeps
+  // a key from matching one that an older version stored for what is now another course.
+  copy sha256.sha256("{key_version} {plain_spelling(provider)} {plain_spelling(code)}")[..]
 }
 
 // Leaves out case, accents, invisible characters and separators. A separator between two digits
@@ -17,7 +18,7 @@ pub fn key(provider: Str, code: Str) -> List<u8> {
 fn plain_spelling(typed: Str) -> Text {
   var plain = "", is_after_digit = false, is_after_separator = false
   for folded in fold(typed).chars {
-    if unicode.is_default_ignorable(folded) or is_accent(folded) { continue }
+    if unicode.is_default_ignorable(folded) or is_accent(folded) or is_frame(folded) { continue }
     c = ascii_twin(folded)
     if not is_significant(c) {
       is_after_separator = true
@@ -35,10 +36,14 @@ fn plain_spelling(typed: Str) -> Text {
 
 // Returns the text in lower case and in plain characters, with any accents that remain split off.
 fn fold(typed: Str) -> Text {
-  // Normalizing would turn a trademark sign into letters.
   var unmarked = ""
   for c in typed.chars {
-    unmarked.push_char(if is_trademark_sign(c) { ' ' } else { c })
+    if enclosed_text(c) is some(inside) {
+      unmarked.add(inside)
+    } else {
+      // Normalizing would turn a trademark sign into letters.
+      unmarked.push_char(if is_trademark_sign(c) { ' ' } else { c })
+    }
   }
 
   // text_search knows letters like ł and ø, which Unicode doesn't split.
@@ -46,6 +51,28 @@ fn fold(typed: Str) -> Text {
 }
 
 fn is_trademark_sign(c: Char) -> Bool { c is '™' | '℠' | '\u{1f16a}'..='\u{1f16c}' }
+
+// Returns the letter or the number that `c` shows in a circle or a square, if it's one that
+// normalizing leaves alone.
+fn enclosed_text(c: Char) -> Text? {
+  match c {
+    '🅐'..='🅩' => "{Char(u8(Int(c) - Int('🅐')) + 'a')}"
+    '🅰'..='🆉' => "{Char(u8(Int(c) - Int('🅰')) + 'a')}"
+    '🆥' => "d"
+    '⓿' | '🄋' | '🄌' => "0"
+    '⓵'..='⓾' => "{Int(c) - Int('⓵') + 1}"
+    '❶'..='❿' => "{Int(c) - Int('❶') + 1}"
+    '➀'..='➉' => "{Int(c) - Int('➀') + 1}"
+    '➊'..='➓' => "{Int(c) - Int('➊') + 1}"
+    '🔟' => "10"
+    '⓫'..='⓴' => "{Int(c) - Int('⓫') + 11}"
+    '㉈'..='㉏' => "{(Int(c) - Int('㉈') + 1) * 10}"
+    else => none
+  }
+}
+
+// These draw a circle, a square or a key around the character before them.
+fn is_frame(c: Char) -> Bool { c is '\u{20dd}' | '\u{20de}' | '\u{20e3}' }
 
 // In other scripts, a mark is part of a word's spelling. So are the two that voice a Japanese kana.
 fn is_accent(c: Char) -> Bool {

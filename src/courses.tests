@@ -177,7 +177,10 @@ test "each other letter or digit makes another course" {
 // If this fails, raise `key_version` too, or the courses that are stored could be credited again.
 test "keys are made as they were when this version was first stored" {
   var sample = ""
-  for code in 0..0x3100 { sample.push_char(Char.of(u32(code)) else continue) }
+  for (first, end) in [(0, 0x3300), (0x1f100, 0x1f600)] {
+    for code in first..end { sample.push_char(Char.of(u32(code)) else continue) }
+  }
+
   expect (key_version, unicode.version, codec.hex(key(sample, "1.2")))
-    == (3, "17.0.0", "05335d2412115572cbec1189bda0e5bac3be6b3ede087bfca959e9c311ad064c")
+    == (4, "17.0.0", "196df8f2b4a91d67a34ab6d1923c7599c4817119881514798a1f102618ca599b")
 }
