@@ -140,15 +140,30 @@ pub fn delete_certificate(id: Int, by: TestClient = admin()) -> Reply {
 }
 
 // Stores a pending submission whose key an older version made, and returns its id.
-pub fn store_with_older_key(cycle_id: Int, code: Str) -> Int {
+pub fn store_with_older_key(cycle_id: Int, code: Str, amount: Hours = 5) -> Int {
   with db.Pool = db.new_pool(), db.Db = test_db.of_scene() {
     row.required(db.execute_one<Int>("""
       insert into submission (cycle_id, holder_id, provider, course_code, course_key, key_version,
         category, hours, completed_on)
-      select id, holder_id, 'Acme', {code}, convert_to({code}, 'utf8'), 0, 'live', 5, starts_on
+      select id, holder_id, 'Acme', {code}, convert_to({code}, 'utf8'), 0, 'live', {amount}, starts_on
       from cycle where id = {cycle_id} returning id
       """))
   }
+}
+
+// Stores a credit as an older version could have, whatever else is credited, and returns its id.
+pub fn earn_with_older_key(reviewer: Person, cycle_id: Int, code: Str, amount: Hours) -> Int {
+  id = store_with_older_key(cycle_id, code, amount)
+  expect refused_by([credit_by(reviewer.id, id)]) is none
+  id
+}
+
+pub fn credit_by(reviewer_id: Int, submission_id: Int = 1) -> Sql {
+  """
+    update submission
+    set status = 'credited', credited_hours = hours, reviewer_id = {reviewer_id}, decided_at = now()
+    where id = {submission_id}
+    """
 }
 
 pub const unique_violation: Str = "23505"

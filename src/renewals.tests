@@ -61,6 +61,71 @@ test "the closing cycle's limit applies, and the next has the program's new rule
   })
 }
 
+test "a cycle doesn't renew on a course that's credited twice, until one credit is canceled" {
+  with_server(() => {
+    (ann, rex) = (add_person("ann"), add_person("rex", "reviewer"))
+    cycle = first_cycle(ann, add_program(), "2026-06-01")
+    ids = ["Part A", "Part 🅰"].map(code => office.earn_with_older_key(rex, cycle, code, 15))
+    standing = ann.client.get("/cycles/{cycle}/standing")
+    expect standing.json_at("counted") == "30.00" and standing.json_at("short_by") == "0.00"
+    expect rex.client.get("/unrenewed?within_days=365").int_at("items.0.cycle_id") == cycle
+
+    for client in [ann.client, admin()] {
+      refused = office.renew(client, cycle)
+      expect refused.status() == 409 and refused.text_at("code") == "duplicate_course"
+      expect refused.text_at("error").starts_with("Submissions {ids[0]} and {ids[1]} ")
+    }
+
+    _ = office.correct(rex, ids[1], 0)
+    expect office.renew(ann.client, cycle).text_at("code") == "hours_short"
+    earn(ann, rex, cycle, "B-1", 17)
+    renewal = office.renew(ann.client, cycle)
+    expect renewal.status() == 201 and renewal.json_at("next.carried_in") == "2.00"
+  })
+}
+
+// Renews a cycle with no hours to spare as an older version did, and returns the next one's id.
+fn renew_without_comparing(cycle_id: Int) -> Int {
+  expect refused_by([
+    "update cycle set renewed_on = ends_on, carried_out = 0 where id = {cycle_id}",
+    """
+      insert into cycle (certificate_id, holder_id, number, starts_on, ends_on, required_hours,
+        carryover_limit, category_caps, carried_in)
+      select certificate_id, holder_id, number + 1, ends_on + 1, ends_on + 365, required_hours,
+        carryover_limit, category_caps, 0
+      from cycle where id = {cycle_id}
+      """,
+  ]) is none
+
+  certificate_id = admin().get("/cycles/{cycle_id}").int_at("certificate_id")
+  admin().get("/certificates/{certificate_id}").int_at("cycle_id")
+}
+
+test "a repeat of an earlier cycle's credit stops a renewal, and a pair in earlier cycles doesn't" {
+  with_server(() => {
+    (bo, cy, rex) = (add_person("bo"), add_person("cy"), add_person("rex", "reviewer"))
+    program = add_program()
+    bos_first = first_cycle(bo, program, "2025-06-01")
+    _ = office.earn_with_older_key(rex, bos_first, "Part A", 30)
+    bos_second = renew_without_comparing(bos_first)
+    repeat = office.earn_with_older_key(rex, bos_second, "Part 🅰", 5)
+    _ = office.earn_with_older_key(rex, bos_second, "B-1", 30)
+
+    cys_first = first_cycle(cy, program, "2025-06-01")
+    for code in ["Part A", "Part 🅰"] { _ = office.earn_with_older_key(rex, cys_first, code, 15) }
+    cys_second = renew_without_comparing(cys_first)
+    _ = office.earn_with_older_key(rex, cys_second, "B-1", 30)
+
+    expect office.renew(bo.client, bos_second).text_at("code") == "duplicate_course"
+    _ = office.correct(rex, repeat, 0)
+    expect office.renew(bo.client, bos_second).json_at("next.carried_in") == "0.00"
+
+    // An administrator can see Bo's B-1 too.
+    expect office.renew(admin(), cys_first).text_at("code") == "already_renewed"
+    expect office.renew(admin(), cys_second).status() == 201
+  })
+}
+
 test "only the holder or an administrator renews" {
   with_server(() => {
     (ann, bo, rex) = (add_person("ann"), add_person("bo"), add_person("rex", "reviewer"))

@@ -4,7 +4,7 @@ import tasks
 import server/scenarios { anonymous }
 import server/test_db
 import ./access
-import ./office { add_person, add_program, admin, first_cycle, refused_by, with_server }
+import ./office { add_person, add_program, admin, credit_by, first_cycle, refused_by, with_server }
 
 with scenarios
 with Keys, keys.KeyChecks = office.test_keys()
@@ -149,14 +149,6 @@ test "the database refuses to take a credit back, or to hold a course twice" {
     ]) == office.unique_violation
     expect refused_by([credit_by(rex.id, submission_id: 2)]) is none
   })
-}
-
-fn credit_by(reviewer_id: Int, submission_id: Int = 1) -> Sql {
-  """
-    update submission
-    set status = 'credited', credited_hours = hours, reviewer_id = {reviewer_id}, decided_at = now()
-    where id = {submission_id}
-    """
 }
 
 test "the database takes a credit only as a reviewer's decision on a pending submission" {
