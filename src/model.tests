@@ -86,6 +86,16 @@ data Model {
   renewals: List<Certificate> = [],
 }
 
+// Only an older release can have let this happen to one that's pending or credited.
+fn Model.repeats_a_credit(self, entry: Entry) -> Bool {
+  @entries.any(other => {
+    other.id != entry.id
+      and other.holder == entry.holder
+      and other.code == entry.code
+      and other.status is :credited(_)
+  })
+}
+
 data Count {
   missing: Int,
   counted: Int = 0,
@@ -233,6 +243,22 @@ fn World.submit(edit self, to: Certificate, code: Int, kind: Kind, length: Int, 
   @model.entries.size - 1
 }
 
+// Credits a course as an older release did, which took each spelling for another course.
+fn World.earn_earlier(edit self, to: Certificate, code: Int, length: Int) {
+  cycle_id = @model.open[Int(to)].id
+  typed = "C-{code}" + "™".repeat(@model.entries.size)
+  @model.entries.push(Entry {
+    id: office.earn_with_older_key(@rex, cycle_id, typed, in_hours(length)),
+    holder: to.holder,
+    cycle_id,
+    code,
+    kind: :live,
+    length,
+    is_make_up: false,
+    status: :credited(length),
+  })
+}
+
 type Ending = credit | credit_part(Length) | reject | withdraw
 
 fn World.end(edit self, position: Int, ending: Ending) {
@@ -253,6 +279,8 @@ fn World.end(edit self, position: Int, ending: Ending) {
     expect outcome(reply) == "already_decided"
   } else if ending is :credit_part(part) and part > entry.length {
     expect outcome(reply) == "more_than_submitted"
+  } else if status is :credited(_) and @model.repeats_a_credit(entry) {
+    expect outcome(reply) == "duplicate_course"
   } else if status is :credited(_)
       and entry.is_make_up
       and @model.open.any(
@@ -286,6 +314,8 @@ fn World.correct(edit self, position: Int, lessons: Int) {
     "unchanged"
   } else if entry.corrections.size == 20 {
     "too_many_corrections"
+  } else if lessons > had and @model.repeats_a_credit(entry) {
+    "duplicate_course"
   } else {
     "ok"
   }
@@ -300,12 +330,16 @@ fn World.correct(edit self, position: Int, lessons: Int) {
 fn World.renew(edit self, certificate: Certificate) {
   cycle = @model.open[Int(certificate)]
   count = @model.count(cycle)
+  credits =
+    @model.entries.filter(entry => entry.cycle_id == cycle.id and entry.status is :credited(_))
   expected = if @model.today < cycle.starts_on {
     "not_begun"
   } else if count.pending > 0 {
     "review_pending"
   } else if count.missing > 0 {
     "hours_short"
+  } else if credits.any(entry => @model.repeats_a_credit(entry)) {
+    "duplicate_course"
   } else {
     "ok"
   }
@@ -495,6 +529,7 @@ type Code = Int where 0 <= it <= 3
 
 type Action =
   | earn(Certificate, Kind, Length)
+  | earn_earlier(Certificate, Code, Length)
   | submit(Certificate, Code, Kind, Length, Day, Ending?)
   | end(Few, Ending)       // It counts back from the latest submission.
   | correct(Few, to: Few)  // So does this.
@@ -517,6 +552,7 @@ fn World.earn(edit self, certificate: Certificate, kind: Kind, length: Int) {
 fn World.perform(edit self, action: Action) {
   match action {
     :earn(certificate, kind, length) => @earn(certificate, kind, length)
+    :earn_earlier(certificate, code, length) => @earn_earlier(certificate, code, length)
     :submit(certificate, code, kind, length, day, then) => {
       position = @submit(certificate, code, kind, length, day) else return
       if then is some(ending) { @end(position, ending) }
@@ -628,5 +664,22 @@ test "the server agrees with the model on a deletion, however its submission end
     :reissue(:anns_nursing),
     :catch_up_and_renew(:anns_nursing, extra: 1),
     :reissue(:anns_nursing),
+  ])
+}
+
+test "the server agrees with the model on a course that's credited twice, wherever the other is" {
+  terms = Terms { required: 3, limit: 2, self_study_cap: 0, online_cap: none, months: 2 }
+  (other, kind) = (each(Certificate.all), each(Kind.live, Kind.self_study))
+  play(terms, terms, [
+    :submit(other, 0, kind, 1, :first, :credit),
+    :earn_earlier(:anns_nursing, 0, 1),
+    :renew(:anns_nursing),
+    :submit(:anns_nursing, 1, :live, 3, :first, none),
+    :renew(:anns_nursing),
+    :end(0, :credit),
+    :renew(:anns_nursing),
+    :catch_up_and_renew(:anns_law, extra: 1),
+    :correct(3, 0),
+    :renew(:anns_nursing),
   ])
 }
