@@ -24,6 +24,7 @@
     either refused or goes with it.
 14. Only an administrator can delete my certificate, and that changes nothing in my other
     certificates, or in anyone else's.
+15. My certificate never renews while one of that cycle's courses is credited to me twice.
 
 ## Other rules
 - Days are in UTC. A cycle includes its first and last days, and a certificate shows as expired from
@@ -43,6 +44,10 @@
   way, such as ©, ®, ℗, 🆭 and 🆊, are ignored, and so are words such as 🆕.
 - If two spellings of a course were submitted before they counted as one, only one can be credited.
   If both were already credited, both stay until a reviewer cancels one, and neither can be raised.
+  Both count in standings and on the staff lists.
+- If no other refusal applies, a renewal gets `duplicate_course` while one of the cycle's credits is
+  the same course as another of the holder's, in any cycle or certificate, even if its hours aren't
+  needed. The message has the ids of one such pair. A pair that's wholly in other cycles blocks nothing.
 - A course that's partly credited, or is over a cap, is used up. Its other hours can't be resubmitted.
 - A reviewer can correct a credit in any open cycle, even past its deadline, to anything from 0 up to
   the hours submitted. 0 cancels it: the submission becomes rejected, and frees its course. The first

@@ -32,6 +32,11 @@ test "an upgrade keeps the credits that were given, and gives no more for the sa
     expect office.credit(rex, 3).text_at("code") == "duplicate_course"
     expect office.reject(rex, 3).status() == 200
     expect ann.client.get("/submissions/1").json_at("corrections") == "[]"
+    expect ann.client.get("/cycles/1/standing").json_at("counted") == "10.00"
+    expect office.renew(ann.client, 1).text_at("code") == "duplicate_course"
+
+    expect office.correct(rex, 2, 0).status() == 200
+    office.earn(ann, rex, 1, "B", 5)
     expect office.renew(ann.client, 1).json_at("next.carried_in") == "2.00"
   })
 }

@@ -12,10 +12,11 @@ import ./cycles { Cycle, CycleView, Opening }
 import ./hours { Amount }
 import ./programs { Program }
 import ./standings { Progress }
+import ./submissions { Keyed }
 
 pub fn add_routes(edit router: http.Router<Text>) {
   // This names the cycle and not the certificate, so a request that's sent twice can't renew twice.
-  router.change("POST /cycles/:id/renew", renew)
+  router.with(submissions.compares_courses, group => group.change("POST /cycles/:id/renew", renew))
 }
 
 // Returns the hours that carry over, or fails if the cycle can't be renewed today.
@@ -53,6 +54,36 @@ fn approve(progress: Progress, today: Date) -> Amount {
   standing.carryover
 }
 
+// An older version of the key may have let a course be credited twice. `credits` are all of the
+// holder's.
+fn check_credited_once(cycle_id: Int, credits: [Keyed]) {
+  claim fails == any one in credits {
+    one.cycle_id == cycle_id
+      and any other in credits { other.id != one.id and other.key == one.key }
+  }
+
+  var in_cycle = Map<List<u8>, Int>()
+  for at, credit in credits {
+    invariant every done in credits[..at] { done.cycle_id != cycle_id or in_cycle.has(done.key) }
+    invariant every key, id in in_cycle { credits.has(Keyed { id, cycle_id, key }) }
+
+    if credit.cycle_id == cycle_id { in_cycle[credit.key] = credit.id }
+  }
+
+  for at, other in credits {
+    invariant every done in credits[..at] {
+      if in_cycle.get(done.key) is some(id) { id == done.id }
+    }
+
+    if in_cycle.get(other.key) is some(id) and id != other.id {
+      fail error.conflict(
+        "Submissions {other.id} and {id} credit the same course, so a reviewer has to cancel one.",
+        code: "duplicate_course",
+      )
+    }
+  }
+}
+
 data Renewal is Json { renewed: CycleView, next: CycleView }
 
 fn renew(renewer: Renewer, edit tx: Tx, id: Int) -> Created<Renewal> {
@@ -62,6 +93,8 @@ fn renew(renewer: Renewer, edit tx: Tx, id: Int) -> Created<Renewal> {
       identical(judged.cycle, closed) and on == day and carried_out == approved
     }
   }
+
+  claim before close(_, _, closed, _, _) { check_credited_once(closed.id.value, _) returned _ }
 
   // The next is the same certificate's, and no day is in both or in neither.
   claim before cycles.open(_, _, _, opening) {
@@ -79,8 +112,10 @@ fn renew(renewer: Renewer, edit tx: Tx, id: Int) -> Created<Renewal> {
   rows = renewer.cycles()
   cycle = error.found(tx.find<Cycle>(rows, id))
   today = calendar.today()
-  progress = standings.progress(edit tx, access.visible_submissions(renewer.user), cycle)
-  carryover = approve(progress, today)
+  visible = access.visible_submissions(renewer.user)
+  carryover = approve(standings.progress(edit tx, visible, cycle), today)
+  credits = visible.where("holder_id = {cycle.holder_id} and status = 'credited'")
+  check_credited_once(cycle.id.value, submissions.with_current_keys(edit tx, credits))
   renewed = close(edit tx, renewer, cycle, today, carryover)
 
   program = row.required(tx.one<Program>("""

@@ -155,30 +155,51 @@ fn duplicate_course() -> error.Error {
   )
 }
 
-// For a route that calls `has_course`. With a time limit of its own, its CPU limit is for each
-// stretch between waits, and not for the whole request.
+// For a route that reaches `with_current_keys`. With a time limit of its own, its CPU limit is for
+// each stretch between waits, and not for the whole request.
 pub const compares_courses = http.Options { time_limit: timeouts.request }
 
-data Spelling is Row { id: Int, provider: Text, course_code: Text }
-
-// Returns true if one of the submissions is for the course that has this key. A key that another
-// version made is worked out again. It isn't replaced, since a decided submission can't be changed,
-// and two that are already stored may now have the same one.
+// Returns true if one of the submissions is for the course that has this key.
 pub fn has_course(edit tx: Tx, among: sql.Rows<Submissions>, course_key: List<u8>) -> Bool {
-  candidates: sql.Rows<Spelling> = """
-    select id, provider, course_code from {among}
-    where course_key = {course_key} or key_version <> {courses.key_version}
-    """
+  candidates = among.where("course_key = {course_key} or key_version <> {courses.key_version}")
+  with_current_keys(edit tx, candidates).any(stored => stored.key == course_key)
+}
+
+// A submission, with its course's key as it's made today.
+pub data Keyed { id: Int, cycle_id: Int, key: List<u8> }
+
+data Spelling is Row {
+  id: Int,
+  cycle_id: Int,
+  provider: Text,
+  course_code: Text,
+  course_key: List<u8>,
+  key_version: Int,
+}
+
+// A key that another version made is worked out again. It isn't replaced, since a decided
+// submission can't be changed, and two that are already stored may now have the same one.
+fn Spelling.current_key(self) -> List<u8> {
+  if @key_version == courses.key_version {
+    @course_key
+  } else {
+    courses.key(@provider, @course_code)
+  }
+}
+
+pub fn with_current_keys(edit tx: Tx, rows: sql.Rows<Submissions>) -> List<Keyed> {
+  spellings: sql.Rows<Spelling> =
+    "select id, cycle_id, provider, course_code, course_key, key_version from {rows}"
 
   // A page at a time, so that no stretch is long, and other requests get their turns.
-  var wanted = db.PageRequest { limit: 100 }
+  var keyed = List<Keyed>(), wanted = db.PageRequest { limit: 100 }
   loop {
-    page = tx.page<Spelling>(candidates, "id", wanted)
-    if page.items.any(stored => courses.key(stored.provider, stored.course_code) == course_key) {
-      return true
+    page = tx.page<Spelling>(spellings, "id", wanted)
+    for stored in page.items {
+      keyed.push(Keyed { id: stored.id, cycle_id: stored.cycle_id, key: stored.current_key() })
     }
 
-    if page.next is none { return false }
+    if page.next is none { return keyed }
     wanted.after = page.next
   }
 }

@@ -133,6 +133,25 @@ test "a full cycle of older keys with the longest names doesn't stop the holder'
   })
 }
 
+test "a full cycle of older keys with the longest names renews, unless its last course is a repeat" {
+  set_time_limit(5m)
+  with_server(() => {
+    (ann, rex, program) = (add_person("ann"), add_person("rex", "reviewer"), add_program())
+    (full, other) = (first_cycle(ann, program, "2026-01-01"), first_cycle(ann, program))
+    fill_with_older_keys(full, max_per_cycle)
+    credits = List.filled_by(max_per_cycle, index => office.credit_by(rex.id, index + 1))
+    expect office.refused_by(credits) is none
+
+    repeat = office.earn_with_older_key(rex, other, longest_code(max_per_cycle), 30)
+    for cycle in [full, other] {
+      expect office.renew(ann.client, cycle).text_at("code") == "duplicate_course"
+    }
+
+    _ = office.correct(rex, repeat, 0)
+    expect office.renew(ann.client, full).status() == 201
+  })
+}
+
 type CourseCount = Int where 1 <= it <= max_per_cycle
 
 test "however many courses a holder has stored, just those are repeats" (
