@@ -162,6 +162,64 @@ test "when two make-ups that would each be enough are credited at once, one is s
   })
 }
 
+test "a make-up in a category that's at its cap is refused, and so is left for the next cycle" {
+  with_server(() => {
+    (di, rex) = (add_person("di"), add_person("rex", "reviewer"))
+    cycle = first_cycle(di, add_program(), "2026-02-01")
+    _ = extend(cycle, "2027-03-31")
+    earn(di, rex, cycle, "L-1", 16, completed_on: "2026-02-01")
+    earn(di, rex, cycle, "S-1", 6, "self_study", "2026-02-01")
+    first = submit(di, cycle, "M-1", 4, "self_study", "2027-02-15").int_at("id")
+    second = submit(di, cycle, "M-2", 3, "self_study", "2027-02-15").int_at("id")
+    expect office.credit(rex, first).status() == 200
+    expect_standing(di, cycle, [("counted", 24), ("make_up", 2), ("short_by", 6)])
+
+    for refused in [
+      office.credit(rex, second),
+      submit(di, cycle, "M-3", 3, "self_study", "2027-02-15"),
+    ] {
+      expect refused.status() == 409 and refused.text_at("code") == "category_full"
+    }
+
+    expect di.client.get("/submissions/{second}").text_at("status") == "pending"
+    expect office.credit(rex, second, `{"hours":4}`).text_at("code") == "more_than_submitted"
+    expect submit(di, cycle, "M-1", 4, "self_study").text_at("code") == "duplicate_course"
+    on_time = submit(di, cycle, "S-2", 3, "self_study", ends_on).int_at("id")
+    for id in [second, on_time] { expect di.client.delete("/submissions/{id}").status() == 204 }
+
+    earn(di, rex, cycle, "L-2", 6)
+    expect submit(di, cycle, "M-3", 3, "self_study", "2027-02-15").text_at("code") == "not_short"
+    renewal = office.renew(di.client, cycle)
+    expect renewal.status() == 201 and renewal.json_at("next.carried_in") == "0.00"
+    for code in ["M-2", "M-3"] {
+      expect submit(di, renewal.int_at("next.id"), code, 3, "self_study", "2027-02-15").status()
+        == 201
+    }
+  })
+}
+
+test "a category with a cap of 0 takes no make-up, though nothing is credited in it" {
+  with_server(() => {
+    ann = add_person("ann")
+    program = add_program(with_rules: office.rules(self_study_cap: 0))
+    cycle = first_cycle(ann, program, "2026-02-01")
+    _ = extend(cycle, "2027-03-31")
+    expect submit(ann, cycle, "A", 6, "self_study").text_at("code") == "category_full"
+  })
+}
+
+test "when two make-ups that would each fill a category are credited at once, one is refused" {
+  with_server(() => {
+    (ann, rex, cycle) = set_up("ann")
+    _ = extend(cycle, "2027-03-31")
+    ids = ["A", "B"].map(code => submit(ann, cycle, code, 8, "self_study").int_at("id"))
+    replies = simulate(only: [], () => tasks.map_index(2, i => office.credit(rex, ids[i])))
+    expect replies.count(reply => reply.status() == 200) == 1
+    expect replies.all(reply => reply.status() == 200 or reply.text_at("code") == "category_full")
+    expect_standing(ann, cycle, [("approved", 8), ("pending", 8)])
+  })
+}
+
 fn insertion(completed_on: Str, is_make_up: Bool) -> Sql {
   """
     insert into submission (cycle_id, holder_id, provider, course_code, course_key, category, hours,
