@@ -136,6 +136,22 @@ fn Model.count(self, cycle: Open) -> Count {
   count
 }
 
+// Returns true if one more lesson of this kind would leave the cycle less short.
+fn Model.would_help(self, cycle: Open, kind: Kind) -> Bool {
+  lesson = Entry {
+    id: 0,
+    holder: :ann,
+    cycle_id: cycle.id,
+    code: 0,
+    kind,
+    length: 1,
+    is_make_up: true,
+    status: :credited(1),
+  }
+
+  Model { ..self, entries: @entries + [lesson] }.count(cycle).missing < @count(cycle).missing
+}
+
 // ## The server, beside the model
 
 // A lesson isn't a whole number of hours, so a sum that's rounded would show.
@@ -218,6 +234,8 @@ fn World.submit(edit self, to: Certificate, code: Int, kind: Kind, length: Int, 
     "duplicate_course"
   } else if is_make_up and @model.count(cycle).missing == 0 {
     "not_short"
+  } else if is_make_up and not @model.would_help(cycle, kind) {
+    "category_full"
   } else {
     "ok"
   }
@@ -283,10 +301,10 @@ fn World.end(edit self, position: Int, ending: Ending) {
     expect outcome(reply) == "duplicate_course"
   } else if status is :credited(_)
       and entry.is_make_up
-      and @model.open.any(
-        cycle => cycle.id == entry.cycle_id and @model.count(cycle).missing == 0
-      ) {
-    expect outcome(reply) == "not_short"
+      and @model.open.first_where(each => each.id == entry.cycle_id) is some(cycle)
+      and not @model.would_help(cycle, entry.kind) {
+    expect outcome(reply)
+      == if @model.count(cycle).missing == 0 { "not_short" } else { "category_full" }
   } else {
     expect outcome(reply) == "ok"
     @model.entries[position].status = status
@@ -647,6 +665,21 @@ test "the server agrees with the model on a make-up, as the hours around it chan
     :renew(:anns_nursing),
     :submit(:anns_nursing, 1, :live, 1, :first, :credit),
     :submit(:anns_nursing, 2, :live, 1, :first, :credit),
+  ])
+}
+
+test "the server agrees with the model on make-ups below, at and above each cap" {
+  (cap, on_time) = (each(0, 2, 3), each(1..=3))
+  terms = Terms { required: 5, limit: 2, self_study_cap: cap, online_cap: 1, months: 2 }
+  play(terms, terms, [
+    :make_up(:anns_nursing, :self_study, 2, none),
+    :earn(:anns_nursing, :self_study, on_time),
+    :end(1, :credit_part(1)),
+    :correct(1, 2),
+    :end(1, :reject),
+    :correct(0, 1),
+    :make_up(:anns_nursing, :self_study, 2, :credit),
+    :make_up(:anns_nursing, :online, 2, :credit),
   ])
 }
 
