@@ -25,6 +25,7 @@
 14. Only an administrator can delete my certificate, and that changes nothing in my other
     certificates, or in anyone else's.
 15. My certificate never renews while one of that cycle's courses is credited to me twice.
+16. A make-up is never accepted or credited when it would add nothing to my hours.
 
 ## Other rules
 - Days are in UTC. A cycle includes its first and last days, and a certificate shows as expired from
@@ -67,8 +68,10 @@
 - A make-up course is one completed after `ends_on`, up to and including the deadline. It's reviewed
   and corrected like any other, and shares the cycle's caps. The standing's `make_up` is `counted`
   less what would count without such courses, and the carryover is what it would be without them.
-- Submitting or crediting a make-up while the cycle isn't short gets `not_short`, if no other refusal
-  applies. Withdrawing, rejecting and correcting one don't depend on that.
+- If no other refusal applies, submitting or crediting a make-up gets `not_short` while the cycle isn't
+  short, or else `category_full` while the credited hours in its category are at or above the cap, even
+  a cap of 0. One that partly fits is accepted. Withdrawing, rejecting and correcting one don't depend
+  on either.
 - A make-up that's still credited at the renewal is used up, even if it turned out not to be needed.
   Any other course from those dates can then be submitted in the next cycle.
 - Carried hours have no category, so they use up none of the next cycle's caps.

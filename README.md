@@ -18,8 +18,9 @@ new ones meet the requirement, and the other 3 carry over.
 
 **An extension** moves a cycle's `deadline` past its `ends_on`, and may add extra hours to its
 requirement. A course that's completed in the added days is a *make-up*, and is only accepted while
-the cycle is short. It shares the cycle's caps and counts toward the renewal, but the carryover is
-what it would be without it. The next cycle still begins the day after `ends_on`.
+the cycle is short and its category is below its cap. It shares the cycle's caps and counts toward the
+renewal, but the carryover is what it would be without it. The next cycle still begins the day after
+`ends_on`.
 
 ## Running it
 It needs Postgres 14 or later. `stet build` writes tmp/main to try, and `stet release` writes a

@@ -65,6 +65,14 @@ pub fn Cycle.extra_hours(self) -> ExtraHours {
   @extensions.value.last()?.extra_hours else 0
 }
 
+// Returns none if the category has no cap.
+pub fn Cycle.cap(self, category: Str) -> Amount? {
+  claim @rules.category_caps.value.get(category) == some(result)
+
+  @rules.category_caps.value.get(category)
+    else panic("a submission is in one of its cycle's categories")
+}
+
 pub data CycleView is Json { cycle: Flat<Cycle>, deadline: Date }
 
 pub fn Cycle.view(self) -> CycleView { CycleView { cycle: Flat(self), deadline: @deadline() } }

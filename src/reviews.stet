@@ -40,7 +40,8 @@ fn credit(reviewer: Reviewer, edit tx: Tx, id: Int, given: Credit) -> Submission
 
   if submission.is_make_up {
     cycle = row.required(tx.find<Cycle>(reviewer.cycles(), submission.cycle_id))
-    standings.progress(edit tx, reviewer.submissions().read_only(), cycle).check_short()
+    standings.progress(edit tx, reviewer.submissions().read_only(), cycle)
+      .check_make_up(submission.category)
   }
 
   decide(edit tx, reviewer, id, :credited, credited, given.note)

@@ -59,14 +59,34 @@ pub fn progress(edit tx: Tx, submissions: sql.Rows<Submissions>, cycle: Cycle) -
   progress_of_each(edit tx, submissions, [cycle])[0]
 }
 
-// A make-up that isn't needed would be used up for nothing, when it could count in the next cycle.
-pub fn Progress.check_short(self) {
+// A make-up that adds no hours would be used up for nothing, when it could count in the next cycle.
+pub fn Progress.check_make_up(self, category: Str) {
+  spec caps = @cycle.rules.category_caps.value
+  spec tallied = @ledger.categories.filter(each => each.category == category)
   claim succeeds
     == (hours.within_caps(@ledger) + @cycle.carried_in.units
-      < @cycle.rules.required_hours.units + @cycle.extra_hours().units)
+        < @cycle.rules.required_hours.units + @cycle.extra_hours().units
+      and not (caps.get(category) is some(some(most))
+        and tallied.sum(each => each.approved) >= most))
+
+  // Even the shortest make-up that passes adds to the hours that count.
+  claim if succeeds {
+    caps.get(category) != some(some(0)) and every each in tallied {
+      CategoryHours { ..each, approved: each.approved + 0.01 }.counted() > each.counted()
+    }
+  }
 
   if @ledger.standing().short_by == 0 {
     fail error.conflict("That cycle isn't short, so it takes no make-up.", code: "not_short")
+  }
+
+  credited: Hours =
+    @ledger.categories.filter(each => each.category == category).sum(each => each.approved)
+  if @cycle.cap(category) is some(cap) and credited >= cap {
+    fail error.conflict(
+      "That category is at its cap, so it takes no make-up.",
+      code: "category_full",
+    )
   }
 }
 
@@ -87,8 +107,7 @@ fn progress_from(cycle: Cycle, tallies: [Tally]) -> Progress {
     category: tally.category,
     approved: tally.approved,
     make_up: tally.make_up,
-    cap: cycle.rules.category_caps.value.get(tally.category)
-      else panic("a submission is in one of its cycle's categories"),
+    cap: cycle.cap(tally.category),
   })
 
   Progress {

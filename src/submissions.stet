@@ -132,7 +132,7 @@ fn submit(caller: SignedIn<Text>, edit tx: Tx, id: Int, new: NewSubmission) -> C
 
   is_make_up = new.completed_on > cycle.ends_on
   if is_make_up {
-    standings.progress(edit tx, own.read_only(), cycle).check_short()
+    standings.progress(edit tx, own.read_only(), cycle).check_make_up(new.category)
   }
 
   // The conflict is with a request that's submitting the same course at this moment.
