@@ -26,6 +26,7 @@
     certificates, or in anyone else's.
 15. My certificate never renews while one of that cycle's courses is credited to me twice.
 16. A make-up is never accepted or credited when it would add nothing to my hours.
+17. If I send a list a filter that it doesn't know, I'm told so.
 
 ## Other rules
 - Days are in UTC. A cycle includes its first and last days, and a certificate shows as expired from
@@ -91,6 +92,8 @@
   ever been renewed, and `has_credited_hours` if a submission is credited, even one that counts for
   nothing under a cap. Otherwise its cycle, extensions and submissions go with it, including canceled
   credits and their corrections. That frees its number and its courses. Their ids are never used again.
+- A list's `unknown_name` comes after 401 and 403, and before any refusal of a parameter's value.
+  Routes that aren't lists ignore their query strings.
 - A write that's repeated with its `Idempotency-Key` gets 409 if its reply showed a certificate, cycle
   or submission that has since been deleted, and isn't done again.
 - An account has one role, which doesn't change. Only a professional can hold a certificate.

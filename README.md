@@ -86,8 +86,9 @@ records, while a professional gets 404 for anyone else's. A field with `?` is op
 
 `rules.category_caps` lists every category that's accepted, with null for one that has no cap. A
 list's reply has up to `limit` (100) `items`, and a `next` to pass as `after` if there are more. An
-error has an `error` message, and often a `code` or a `field`. A write that's repeated with the same
-`Idempotency-Key` header is done once, except that each request for a token makes a new one.
+error has an `error` message, and often a `code` or a `field`. A JSON field or a list's query parameter
+that isn't known gets 400 `unknown_name`, with the first such name as `field`. A write that's repeated
+with the same `Idempotency-Key` header is done once, except that each request for a token makes a new one.
 
 Every submission shows its `corrections`, oldest first, each with `from`, `to`, `reviewer_id`,
 `corrected_at` and `note`, and whether it `is_make_up`. Every cycle shows its `deadline`, and its

@@ -9,7 +9,7 @@ import server/row
 import server/row_ids { Id }
 import server/verbs { Verbs }
 import ./access { Accounts, Administrator, Role }
-import ./inputs { Name, Paging }
+import ./inputs { Name, NoFilter, OnlyKnown, Paging }
 
 pub fn add_routes(edit router: http.Router<Text>) {
   router.read("GET /me", show_me)
@@ -27,7 +27,7 @@ fn show_me(caller: SignedIn<Text>) -> Account {
   row.required(db.one<Account>("select id, name, role from {access.own_account(caller)}"))
 }
 
-fn list_accounts(staff: Staff<Text>, paging: Paging) -> Page<Account> {
+fn list_accounts(staff: Staff<Text>, _: OnlyKnown<NoFilter>, paging: Paging) -> Page<Account> {
   db.page<Account>(access.all_accounts(staff), "id", paging.page())
 }
 

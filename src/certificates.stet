@@ -11,7 +11,7 @@ import server/verbs { Verbs }
 import ./access { Administrator, Certificates, Role }
 import ./calendar
 import ./cycles { Opening }
-import ./inputs { Name, Paging }
+import ./inputs { Name, OnlyKnown, Paging }
 import ./programs { Program }
 
 pub fn add_routes(edit router: http.Router<Text>) {
@@ -50,7 +50,12 @@ fn visible(user: MaybeStaff<Text>) -> sql.Rows<Certificate> {
 
 data Filter is http.Query { holder_id: Int? = none }
 
-fn list_certificates(user: MaybeStaff<Text>, filter: Filter, paging: Paging) -> Page<Certificate> {
+fn list_certificates(
+  user: MaybeStaff<Text>,
+  _: OnlyKnown<Filter>,
+  filter: Filter,
+  paging: Paging,
+) -> Page<Certificate> {
   var rows = visible(user)
   if filter.holder_id is some(id) { rows = rows.where("holder_id = {id}") }
   db.page<Certificate>(rows, "id", paging.page())

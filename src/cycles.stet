@@ -12,7 +12,7 @@ import server/verbs { Verbs }
 import ./access { Cycles }
 import ./calendar
 import ./hours { Amount, ExtraHours }
-import ./inputs { Paging }
+import ./inputs { OnlyKnown, Paging }
 import ./programs { Program, Rules }
 
 pub fn add_routes(edit router: http.Router<Text>) {
@@ -85,7 +85,12 @@ pub fn Cycle.check_open(self) {
 
 data Filter is http.Query { certificate_id: Int? = none }
 
-fn list_cycles(user: MaybeStaff<Text>, filter: Filter, paging: Paging) -> Page<CycleView> {
+fn list_cycles(
+  user: MaybeStaff<Text>,
+  _: OnlyKnown<Filter>,
+  filter: Filter,
+  paging: Paging,
+) -> Page<CycleView> {
   var rows = access.visible_cycles(user)
   if filter.certificate_id is some(id) { rows = rows.where("certificate_id = {id}") }
   page = db.page<Cycle>(rows, "id", paging.page())

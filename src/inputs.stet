@@ -1,5 +1,8 @@
 // Inputs that several routes take.
+import error
+import format
 import unicode
+import url
 import server/http
 import server/owned
 
@@ -11,6 +14,31 @@ pub type Note = Text where 1 <= it.char_count() <= 2000
 
 // Reads a list's `after` and `limit` from the query string.
 pub type Paging = owned.Wanted<100>
+
+// A list takes this before its other inputs. It refuses any query parameter that isn't in Filter or
+// Paging, which the library would ignore.
+pub type OnlyKnown<Filter> {}
+
+pub OnlyKnown<Filter: http.Query> is http.Input {
+  source = :request
+  fn read(request: http.Request, _name: Str) -> OnlyKnown<Filter> {
+    query = request.target().cut('?').1 else ""
+    for sent in url.parse_query(query) {
+      if not query_names<Filter>.has(sent.name) and not query_names<Paging>.has(sent.name) {
+        fail error.with_field(
+          error.bad_request("isn't a known field", code: "unknown_name"),
+          sent.name,
+        )
+      }
+    }
+
+    OnlyKnown {}
+  }
+}
+
+const query_names<T: http.Query>: List<Str> = format.names_of<T, http.InQuery>()
+
+pub data NoFilter is http.Query {}
 
 // For a list whose rows can each have 20 notes. Its largest page is 24 MB of JSON, which takes
 // about all of the default 250 ms to read, and more on a busy machine.

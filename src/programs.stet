@@ -9,7 +9,7 @@ import server/verbs { Verbs }
 import ./access { Administrator, Programs }
 import ./calendar { CycleMonths }
 import ./hours { Amount }
-import ./inputs { Name, Paging }
+import ./inputs { Name, NoFilter, OnlyKnown, Paging }
 import ./timeouts
 
 pub fn add_routes(edit router: http.Router<Text>) {
@@ -46,7 +46,7 @@ pub data Program is Json, Row {
 
 Program is row_ids.Searchable { skip rules }
 
-fn list_programs(_: SignedIn<Text>, paging: Paging) -> Page<Program> {
+fn list_programs(_: SignedIn<Text>, _: OnlyKnown<NoFilter>, paging: Paging) -> Page<Program> {
   db.page<Program>(access.programs(), "id", paging.page())
 }
 

@@ -1,4 +1,5 @@
 // Staff ask who is nearing a deadline. Each such cycle is either short, or only has to be renewed.
+import format { Flat }
 import json { Json }
 import sql { Row }
 import time { Date }
@@ -9,7 +10,7 @@ import ./access
 import ./calendar
 import ./cycles { Cycle }
 import ./hours { Hours }
-import ./inputs { Paging }
+import ./inputs { OnlyKnown, Paging }
 import ./standings
 
 pub fn add_routes(edit router: http.Router<Text>) {
@@ -23,7 +24,7 @@ pub fn add_routes(edit router: http.Router<Text>) {
 type Days = Int where 0 <= it <= 36_600
 
 data Window is http.Query { within_days: Days = 90 }
-data Overdue is http.Query { include_overdue: Bool = false }
+data ShortfallFilter is http.Query { window: Flat<Window>, include_overdue: Bool = false }
 
 type Listing = short | not_short
 
@@ -44,17 +45,23 @@ data Entry is Json {
 fn list_shortfalls(
   staff: Staff<Text>,
   edit tx: Tx,
-  window: Window,
-  overdue: Overdue,
+  _: OnlyKnown<ShortfallFilter>,
+  filter: ShortfallFilter,
   paging: Paging,
 ) -> Page<Entry> {
   today = calendar.today()
-  var rows = due_cycles(staff, :short, window, today)
-  if not overdue.include_overdue { rows = rows.where("deadline >= {today}") }
+  var rows = due_cycles(staff, :short, filter.window.value, today)
+  if not filter.include_overdue { rows = rows.where("deadline >= {today}") }
   page_of(staff, edit tx, rows, today, paging)
 }
 
-fn list_unrenewed(staff: Staff<Text>, edit tx: Tx, window: Window, paging: Paging) -> Page<Entry> {
+fn list_unrenewed(
+  staff: Staff<Text>,
+  edit tx: Tx,
+  _: OnlyKnown<Window>,
+  window: Window,
+  paging: Paging,
+) -> Page<Entry> {
   today = calendar.today()
   page_of(staff, edit tx, due_cycles(staff, :not_short, window, today), today, paging)
 }

@@ -13,7 +13,7 @@ import ./calendar
 import ./courses
 import ./cycles { Cycle }
 import ./hours { Amount }
-import ./inputs { Name, Paging }
+import ./inputs { Name, OnlyKnown, Paging }
 import ./programs { Category }
 import ./standings
 import ./timeouts
@@ -67,7 +67,12 @@ pub data Correction is Json {
 
 data Filter is http.Query { cycle_id: Int? = none, status: Status? = none }
 
-fn list_submissions(user: MaybeStaff<Text>, filter: Filter, paging: Paging) -> Page<Submission> {
+fn list_submissions(
+  user: MaybeStaff<Text>,
+  _: OnlyKnown<Filter>,
+  filter: Filter,
+  paging: Paging,
+) -> Page<Submission> {
   var rows = access.visible_submissions(user)
   if filter.cycle_id is some(id) { rows = rows.where("cycle_id = {id}") }
   if filter.status is some(status) { rows = rows.where("status = {status}") }
