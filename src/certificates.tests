@@ -88,6 +88,38 @@ test "a number is taken in any case of A to Z, and with any spaces at its ends" 
   })
 }
 
+test "a number with a stray character is refused, even if it's also taken" {
+  with_server(() => {
+    (ann, bo, program) = (add_person("ann"), add_person("bo"), add_program())
+    _ = office.issue(ann, program, "RN-1")
+    for number in ["RN-1\t", "RN-1\n", "RN-1\u{a0}", "RN-1\u{200b}", "RN\u{2013}2", "\u{200b}"] {
+      refused = office.issue(bo, program, number)
+      expect refused.status() == 400 and refused.text_at("field") == "number"
+    }
+
+    expect office.issue(bo, program, " rn-1 ").text_at("code") == "number_taken"
+    for number in ["RN 1", "ÄRZ/12.3", "第123号"] {
+      expect office.issue(bo, program, number).status() == 201
+    }
+  })
+}
+
+test "a number that was stored with a stray character keeps working, and reserves no other" {
+  with_server(() => {
+    (ann, rex, program) = (add_person("ann"), add_person("rex", "reviewer"), add_program())
+    cycle = office.first_cycle(ann, program)
+    stray: Text = "RN-9\t"
+    expect office.refused_by(["update certificate set number = {stray}"]) is none
+    expect ann.client.get("/certificates/1").text_at("number") == stray
+    office.earn(ann, rex, cycle, "A", 30)
+    expect admin().get("/unrenewed?within_days=365").text_at("items.0.certificate_number") == stray
+    expect office.renew(ann.client, cycle).status() == 201
+
+    expect office.issue(ann, program, stray).text_at("field") == "number"
+    expect office.issue(ann, program, "RN-9").status() == 201
+  })
+}
+
 test "when spellings of one number are issued at once, one is accepted" {
   with_server(() => {
     (ann, program) = (add_person("ann"), add_program())
