@@ -1,6 +1,8 @@
 import keys
 import tasks
+import unicode
 import server/scenarios
+import ./characters { chars_that_are }
 import ./office { add_person, add_program, admin, rules, with_server }
 
 with scenarios
@@ -118,6 +120,29 @@ test "a number that was stored with a stray character keeps working, and reserve
     expect office.issue(ann, program, stray).text_at("field") == "number"
     expect office.issue(ann, program, "RN-9").status() == 201
   })
+}
+
+fn is_accepted(number: Str) -> Bool {
+  body = json.object().put("holder_id", 2).put("program_id", 1).put("starts_on", "2027-01-01")
+  json.try_decode<NewCertificate>(body.put("number", number).finish()) is not none
+}
+
+test "of all of Unicode, a number takes just visible letters, their accents, digits and plain ASCII" {
+  set_time_limit(5m)
+  blanks = ['\u{13441}', '\u{13442}', '\u{16fe4}']
+  invisible = Set.of(chars_that_are("Default_Ignorable_Code_Point") + blanks)
+  ascii = chars_that_are("ASCII")[0x20..0x7f]
+  anywhere =
+    Set.of(chars_that_are("L") + chars_that_are("Nd") + ['〇'] + ascii).difference(invisible)
+  accents = Set.of(chars_that_are("Mn") + chars_that_are("Mc")).difference(invisible)
+  all = chars_that_are("Any")
+  expect all.filter(c => is_accepted("RN-1{c}") != anywhere.has(c)) == []
+  expect all.filter(c => is_accepted("R{c}N-1") != (anywhere.has(c) or accents.has(c))) == []
+}
+
+test "an accent in a number has to be on a letter, which may have several" {
+  expect ["A\u{308}RZ-1", "e\u{323}\u{302}-1", "हिंदी-१२३", "ที่ ๑"].all(is_accepted)
+  expect not ["\u{301}", "\u{301}RN-1", "RN-\u{301}1", "RN \u{301}"].any(is_accepted)
 }
 
 test "when spellings of one number are issued at once, one is accepted" {

@@ -1,4 +1,5 @@
 import codec
+import ./characters { chars_that_are }
 
 test "a course is the same however it's typed" {
   code =
@@ -52,17 +53,6 @@ test "a trademark sign or a letter's stroke doesn't make a new course" {
     ("שלום", "שָׁלוֹם"),
   )
   expect key(one, "1") == key(other, "1") and key("Acme", one) == key("Acme", other)
-}
-
-// Returns every character that has this Unicode property.
-fn chars_that_are(property: Str) -> List<Char> {
-  ranges = unicode.property_ranges(property) else panic("that's a property")
-  var chars = List<Char>()
-  for range in ranges.chunks(2) {
-    for code in range[0]..=range[1] { chars.push(Char.of(u32(code)) else continue) }
-  }
-
-  chars
 }
 
 test "no dash, quotation mark, bracket or blank makes a new course" {
