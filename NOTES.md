@@ -85,6 +85,8 @@
 - The shortfall list has each certificate's open cycle, nearest deadline first. Pending hours don't
   reduce a shortfall. An open cycle that isn't short is on the unrenewed list instead, in the same
   order, whatever it has pending and however long ago its deadline passed.
+- In a new number, an accent has to follow a letter, or that letter's other accents. Digits are decimal
+  ones and 〇, so ², ½ and Ⅳ are refused. A refused number gets 400 even if it's also taken.
 - A new certificate's number is taken if it differs from a stored one only in the case of A to Z, or
   in spaces (U+0020) at its ends. Numbers are shown as typed, and such pairs that were stored before
   this rule keep working. Their number stays taken until the last of them is deleted.

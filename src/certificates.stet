@@ -3,6 +3,7 @@ import error
 import json { Json }
 import sql { Row }
 import time { Date }
+import unicode
 import server/db { Page, Tx }
 import server/http { Created, MaybeStaff }
 import server/row
@@ -65,7 +66,31 @@ fn show_certificate(user: MaybeStaff<Text>, id: Int) -> Certificate {
   error.found(db.find<Certificate>(visible(user), id))
 }
 
-data NewCertificate is Json { number: Name, holder_id: Int, program_id: Int, starts_on: Date }
+// A stray character would make a number that's taken look free.
+type Number = Name
+  where is_plainly_written(it),
+    "may have only visible letters, their accents, digits and printable ASCII"
+
+fn is_plainly_written(number: Str) -> Bool {
+  var is_on_letter = false
+  for c in number.chars {
+    if is_invisible(c) { return false }
+    if is_on_letter and unicode.category(c) is :nonspacing_mark | :spacing_mark { continue }
+    is_on_letter = unicode.is_letter(c)
+
+    // Unicode counts the Chinese digits as letters, apart from their zero.
+    if not (is_on_letter or unicode.is_digit(c) or c is '〇' | ' '..='~') { return false }
+  }
+
+  true
+}
+
+// The last three are blanks in Egyptian and Khitan, which Unicode counts as letters and a mark.
+fn is_invisible(c: Char) -> Bool {
+  unicode.is_default_ignorable(c) or c is '\u{13441}' | '\u{13442}' | '\u{16fe4}'
+}
+
+data NewCertificate is Json { number: Number, holder_id: Int, program_id: Int, starts_on: Date }
 
 fn issue(admin: Administrator, edit tx: Tx, new: NewCertificate) -> Created<Certificate> {
   claim before cycles.open(_, _, _, opening) {
