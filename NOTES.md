@@ -94,6 +94,8 @@
   ever been renewed, and `has_credited_hours` if a submission is credited, even one that counts for
   nothing under a cap. Otherwise its cycle, extensions and submissions go with it, including canceled
   credits and their corrections. That frees its number and its courses. Their ids are never used again.
+- A new name or note can't be only whitespace. Notes are shown as typed, even blank ones that were
+  stored before this rule.
 - A list's `unknown_name` comes after 401 and 403, and before any refusal of a parameter's value.
   Routes that aren't lists ignore their query strings.
 - A write that's repeated with its `Idempotency-Key` gets 409 if its reply showed a certificate, cycle

@@ -10,7 +10,9 @@ pub type Name = Text
   where 1 <= it.char_count() <= 200, "must have 1 to 200 characters",
     not unicode.trim(it).is_empty(), "can't be blank"
 
-pub type Note = Text where 1 <= it.char_count() <= 2000
+pub type Note = Text
+  where 1 <= it.char_count() <= 2000, "must have 1 to 2000 characters",
+    not unicode.trim(it).is_empty(), "can't be blank"
 
 // Reads a list's `after` and `limit` from the query string.
 pub type Paging = owned.Wanted<100>
