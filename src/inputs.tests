@@ -1,6 +1,7 @@
 import json
 import keys
 import server/scenarios
+import ./hours { Hours }
 import ./office { add_person, add_program, admin, first_cycle, with_server }
 
 with scenarios
@@ -83,5 +84,17 @@ test "blank notes that are stored are still shown" {
     corrected = office.correct(rex, 1, 3)
     expect corrected.text_at("note") == " " and corrected.text_at("corrections.0.note") == " "
     expect office.extend(1, "2028-02-01").text_at("extensions.0.note") == " "
+  })
+}
+
+test "extra hours that are out of range are refused with their own limit" {
+  with_server(() => {
+    cycle = first_cycle(add_person("ann"), add_program())
+    amounts: [Hours] = [-1, 100.01, 10_001]
+    for amount in amounts {
+      refused = office.extend(cycle, "2028-01-31", amount)
+      expect refused.status() == 400 and refused.text_at("field") == "extra_hours"
+      expect refused.text_at("error") == "extra_hours: must be 0 to 100"
+    }
   })
 }
