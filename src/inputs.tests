@@ -98,3 +98,27 @@ test "extra hours that are out of range are refused with their own limit" {
     }
   })
 }
+
+test "each amount's refusal gives the least and the most that it really takes" {
+  with_server(() => {
+    (ann, rex) = (add_person("ann").client, add_person("rex", "reviewer").client)
+    for (client, path, field, body) in [
+      (admin(), "/cycles/1/extend", "extra_hours", `{"extra_hours":N}`),
+      (ann, "/cycles/1/submissions", "hours", `{"hours":N}`),
+      (rex, "/submissions/1/credit", "hours", `{"hours":N}`),
+      (rex, "/submissions/1/correct", "hours", `{"hours":N}`),
+      (admin(), "/programs", "required_hours", `{"rules":{"required_hours":N}}`),
+      (admin(), "/programs", "carryover_limit", `{"rules":{"carryover_limit":N}}`),
+      (admin(), "/programs", "live", `{"rules":{"category_caps":{"live":N}}}`),
+    ] {
+      message = client.post(path, body.replace("N", "-1")).text_at("error")
+      limits = message.words().filter_map(word => json.try_decode<Hours>(word))
+      [least, most] = limits else panic("the message gives a range")
+      for amount in [least - 0.01, least, most, most + 0.01] {
+        reply = client.post(path, body.replace("N", "{amount}"))
+        is_taken = not reply.text_at("error").contains("{field}: must")
+        expect (path, amount, is_taken) == (path, amount, least <= amount <= most)
+      }
+    }
+  })
+}
