@@ -7,8 +7,9 @@ pub type Hours = Decimal(2)
 // A course's hours, a requirement, a cap or a limit. The bound is far above any real one.
 pub type Amount = Hours where 0 <= it <= 10_000
 
-// What an extension may add to a cycle's requirement.
-pub type ExtraHours = Amount where it <= 100
+// What an extension may add to a cycle's requirement. It doesn't narrow Amount, or a refusal would
+// give Amount's limits.
+pub type ExtraHours = Hours where 0 <= it <= 100
 
 pub type Total = Hours where it >= 0
 

@@ -12,7 +12,7 @@ import ./access { Submissions }
 import ./calendar
 import ./courses
 import ./cycles { Cycle }
-import ./hours { Amount }
+import ./hours { Amount, Hours }
 import ./inputs { Name, OnlyKnown, Paging }
 import ./programs { Category }
 import ./standings
@@ -83,7 +83,7 @@ fn show_submission(user: MaybeStaff<Text>, id: Int) -> Submission {
   error.found(db.find<Submission>(access.visible_submissions(user), id))
 }
 
-pub type CourseHours = Amount where it > 0
+pub type CourseHours = Hours where 0.01 <= it <= 10_000
 
 data NewSubmission is Json {
   provider: Name,
