@@ -1,5 +1,10 @@
 # Notes
 
+## Open questions for the owner
+- **Should a doubled credit be cancelable after its twentieth correction?** It isn't today. So if the
+  other credit of the pair can't be canceled either, as in a renewed cycle, rule 15 keeps that cycle
+  from ever renewing.
+
 ## Rules that must always hold
 1. My certificate renews only when my approved and carried hours meet the requirement.
 2. Hours above a category's cap count toward neither my renewal nor my carryover.

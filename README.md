@@ -96,7 +96,9 @@ Every submission shows its `corrections`, oldest first, each with `from`, `to`, 
 `note`. NOTES.md has the smaller rules, and src/database.stet has the tables.
 
 ## Limits
-- **A course counts once for each professional,** across all of their certificates.
+- **A course counts once for each professional,** across all of their certificates. If an earlier
+  release credited one twice, a cycle that has either credit can't be renewed until a reviewer cancels
+  one. Only the renewal's refusal says so, since standings and the staff lists count both.
 - **There's no catalog of courses.** Separators are ignored, so "Level I-II" is refused as a repeat of
   "Level III". If your course really is different, add a word to its code, and the reviewer judges it.
 - **A missed deadline has no grace period of its own.** You can still submit courses that were completed
@@ -140,9 +142,9 @@ Every submission shows its `corrections`, oldest first, each with `from`, `to`, 
   A standing's `make_up` is what they add to `counted`.
 - A renewal and a standing both use that cycle's own requirement, caps, limit and carried hours, and
   its latest extension's extra hours.
-- A renewal is approved exactly when the cycle has begun, is still open, has nothing pending, and has
-  enough capped and carried hours for its requirement and extra hours. Only then is it closed. The
-  certificate's next cycle begins the day after its `ends_on`, with the approved carryover.
+- A cycle is closed only after both of a renewal's checks in the table below have passed. Finding the
+  holder's credits, and telling which are the same course, are only tested. The certificate's next
+  cycle begins the day after its `ends_on`, with the carryover that was worked out.
 - A first cycle starts on the date that was asked for, with nothing carried in. Each cycle opens
   under the program's rules. It ends the day before its anniversary, or at the end of a month that's
   too short to have one.
@@ -161,7 +163,9 @@ for another reason, as a repeated course is.
 | The check of | Passes exactly when |
 |-|-|
 | A submission | The cycle is open and accepts its category. The course was completed between the cycle's start and its deadline, and no later than today. |
-| A make-up | The cycle is short. |
+| A make-up | The cycle is short, and the category has no cap or its credited hours are below it. |
+| A renewal's hours | The cycle has begun, is still open, has nothing pending, and has enough capped and carried hours for its requirement and extra hours. |
+| A renewal's courses | None of the cycle's credits has the same course key as another of the credits that were found. |
 | A correction | The submission is credited and has fewer than 20 corrections, and its cycle is open. The new hours are different, and no more than were submitted. |
 | An extension | The cycle is open and has fewer than 20 extensions. The date is 1 to 365 days after `ends_on`, and not before the deadline. |
 | A deletion | The certificate's open cycle is its first, and has no credited submissions. |
@@ -210,17 +214,21 @@ or mark a twin.
 - That two spellings of a course get one key. That's tried on all of Unicode's symbols, punctuation,
   blanks, invisible characters and changes of case, on five alphabets' accents, and on lists of
   look-alike letters, and of letters and numbers in circles and squares. The server compares courses
-  that were stored under an older key, also before it raises a credit, and the database doesn't.
+  that were stored under an older key, also before it raises a credit or renews a cycle, and the
+  database doesn't.
+- Which characters a new number may have, which is tried on all of Unicode, that a blank note is
+  refused, and that each list refuses the parameters that it doesn't take.
 - Who is on the shortfall and unrenewed lists and the hours that they show, that those and the
   standing follow a correction or an extension, when a certificate shows as expired, when a make-up
-  gets `not_short`, and changes of rules. Generated histories of three certificates, in which
-  deadlines pass, are compared with a plain model.
+  gets `not_short` or `category_full`, and changes of rules. Generated histories of three
+  certificates, in which deadlines pass and an older release has credited courses twice, are compared
+  with a plain model.
 - That a deletion frees the certificate's number and courses, and changes nothing that's shown of
   any other.
 - Races, crashes and retries, in simulations and in scripts that race two real servers. Both race a
   renewal against a correction, and against an extension, and a deletion against a submission, a
   credit, an extension and a renewal. One script changes a large program's rules while the office is
-  at work, and needs psql.
+  at work. It needs psql, as does the one that renews beside thousands of older courses.
 
 **Left to reviewers:** that a course was really taken, is in the category that's claimed, and isn't
 an earlier one under another name. That includes a look-alike that isn't on the list, such as the
