@@ -1,6 +1,5 @@
 import keys
 import tasks
-import unicode
 import server/scenarios
 import ./characters { chars_that_are }
 import ./office { add_person, add_program, admin, rules, with_server }

@@ -70,11 +70,7 @@ fn check_credited_once(cycle_id: Int, credits: [Keyed]) {
     if credit.cycle_id == cycle_id { in_cycle[credit.key] = credit.id }
   }
 
-  for at, other in credits {
-    invariant every done in credits[..at] {
-      if in_cycle.get(done.key) is some(id) { id == done.id }
-    }
-
+  for other in credits {
     if in_cycle.get(other.key) is some(id) and id != other.id {
       fail error.conflict(
         "Submissions {other.id} and {id} credit the same course, so a reviewer has to cancel one.",
