@@ -1,37 +1,26 @@
 # Notes
 
-## Open questions for the owner
-- **Should a doubled credit be cancelable after its twentieth correction?** It isn't today. So if the
-  other credit of the pair can't be canceled either, as in a renewed cycle, rule 15 keeps that cycle
-  from ever renewing.
-
 ## Rules that must always hold
-1. My certificate renews only when my approved and carried hours meet the requirement.
+1. My certificate renews only when my approved and carried hours meet the requirement. That goes by
+   my hours as corrected and includes my extra hours, even when the correction or the extension
+   arrives together with the renewal.
 2. Hours above a category's cap count toward neither my renewal nor my carryover.
 3. The hours I carry never exceed the limit, are good for the next cycle only, and never roll on.
-4. No course is credited to me twice.
+4. No course is credited to me twice. If an earlier release did that, my certificate never renews
+   while one of that cycle's courses is credited twice.
 5. No other professional sees or changes my records. Only a reviewer decides a submission or
-   corrects a credit, and only an administrator sets the rules.
+   corrects a credit, and only an administrator sets the rules or deletes a certificate.
 6. My credited hours change only by a reviewer's correction that I can see, and never once the cycle
    is renewed. A renewal is never taken back.
-7. If I'm near a deadline and short, staff see me on their list, with the right number of hours.
-8. If my deadline is near or past and I haven't renewed, I'm on exactly one of `/unrenewed` and
-   `/shortfalls` with `include_overdue`.
-9. My certificate renews only on my hours as corrected, even when the correction and the renewal
-   arrive together.
-10. Make-up hours only fill my shortfall. They never add to the hours that I carry, and no course
-    counts in both cycles.
-11. My deadline moves only by an administrator's extension that I can see. A cycle's deadline never
-    moves earlier, and my later cycles keep their dates.
-12. My certificate renews only when my hours cover my extra hours too, even when the extension and
-    the renewal arrive together.
-13. A certificate is deleted whole or not at all. A submission that arrives at the same moment is
-    either refused or goes with it.
-14. Only an administrator can delete my certificate, and that changes nothing in my other
-    certificates, or in anyone else's.
-15. My certificate never renews while one of that cycle's courses is credited to me twice.
-16. A make-up is never accepted or credited when it would add nothing to my hours.
-17. If I send a list a filter that it doesn't know, I'm told so.
+7. If my deadline is near or past and I haven't renewed, staff see me on exactly one of `/unrenewed`
+   and `/shortfalls` with `include_overdue`. If I'm short, it's the second, with the right hours.
+8. Make-up hours only fill my shortfall. A make-up is never accepted or credited when it would add
+   nothing to my hours, never adds to the hours that I carry, and never counts in both cycles.
+9. My deadline moves only by an administrator's extension that I can see. A cycle's deadline never
+   moves earlier, and my later cycles keep their dates.
+10. A certificate is deleted whole or not at all, and that changes nothing in any other, whoever holds
+    it. A submission that arrives at the same moment is either refused or goes with it.
+11. If I send a list a filter that it doesn't know, I'm told so.
 
 ## Other rules
 - Days are in UTC. A cycle includes its first and last days, and a certificate shows as expired from

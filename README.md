@@ -110,7 +110,8 @@ Every submission shows its `corrections`, oldest first, each with `from`, `to`, 
   extension too.
 - **Renewing early closes the cycle,** so a course taken in the rest of its dates counts for nothing.
 - **A credit can be corrected 20 times, and only until its cycle is renewed.** After the twentieth it
-  can't even be canceled. A rejection can't be corrected, but the course can be submitted again.
+  can't even be canceled, even if that keeps its cycle from renewing. A rejection can't be corrected,
+  but the course can be submitted again.
 - **A new number may have only visible letters, their accents and digits,** in any script, and the
   characters U+0020 to U+007E. One that was stored with a stray character, such as a tab, keeps working,
   but doesn't reserve its clean spelling.
