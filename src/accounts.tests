@@ -41,6 +41,23 @@ test "a token stops working once it's replaced or revoked" {
   })
 }
 
+test "under one idempotency key, an account is added once, but each request for its token is new" {
+  with_server(() => {
+    (adding, body) =
+      (admin().with_header("idempotency-key", "a"), `{"name":"eve","role":"reviewer"}`)
+    (added, repeated) = (adding.post("/accounts", body), adding.post("/accounts", body))
+    expect added.status() == 201 and repeated.status() == 201 and repeated.body == added.body
+    expect admin().get("/accounts").int_at("items.size") == 2
+
+    (asking, path) =
+      (admin().with_header("idempotency-key", "b"), "/accounts/{added.int_at("id")}/token")
+    first = asking.post(path, "").text_at("token")
+    second = asking.post(path, "").text_at("token")
+    expect with_token("eve", first).get("/me").status() == 401
+    expect with_token("eve", second).get("/me").status() == 200
+  })
+}
+
 test "an account needs a name and a known role" {
   with_server(() => {
     for body in [

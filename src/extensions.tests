@@ -133,6 +133,26 @@ test "a cycle at either end of the calendar can be extended" {
   })
 }
 
+test "renewing a cycle that's extended past the next one's end makes its certificate expire" {
+  with_server(() => {
+    (di, rex) = (add_person("di"), add_person("rex", "reviewer"))
+    cycle = first_cycle(di, add_program(months: 3), "2026-04-01")
+    expect office.extend(cycle, "2027-03-31").status() == 200
+    office.earn(di, rex, cycle, "A", 30, completed_on: "2026-04-01")
+    expect di.client.get("/certificates/1").json_at("is_expired") == "false"
+
+    renewal = office.renew(di.client, cycle)
+    expect renewal.status() == 201 and renewal.text_at("next.starts_on") == "2026-07-01"
+    expect renewal.text_at("next.deadline") == "2026-09-30"
+    expect di.client.get("/certificates/1").json_at("is_expired") == "true"
+
+    overdue = rex.client.get("/shortfalls?include_overdue=true")
+    expect overdue.int_at("items.0.holder_id") == di.id
+    expect overdue.int_at("items.0.days_left") == -152
+    expect overdue.json_at("items.0.short_by") == "30.00"
+  })
+}
+
 // ## Extra hours
 
 test "extra hours count for the lists, the renewal and the carryover, in that cycle alone" {
@@ -157,6 +177,19 @@ test "extra hours count for the lists, the renewal and the carryover, in that cy
     expect renewal.text_at("next.starts_on") == "2027-04-01"
     next = renewal.int_at("next.id")
     expect ann.client.get("/cycles/{next}/standing").json_at("required") == "30.00"
+  })
+}
+
+test "extra hours that are sent as null stay as they were" {
+  with_server(() => {
+    bo = add_person("bo")
+    cycle = first_cycle(bo, add_program(), "2026-06-01")
+    expect office.extend(cycle, "2027-06-30", 4).status() == 200
+
+    body = `{"until":"2027-07-31","extra_hours":null,"note":"Still ill."}`
+    expect admin().post("/cycles/{cycle}/extend", body).json_at("extensions.1.extra_hours")
+      == "4.00"
+    expect bo.client.get("/cycles/{cycle}/standing").json_at("required") == "34.00"
   })
 }
 

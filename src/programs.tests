@@ -82,3 +82,29 @@ test "a category isn't taken from a cycle that has a submission in it, even in a
     expect ann.client.get("/cycles/{cycle}/standing").status() == 200
   })
 }
+
+// Returns a new program as JSON, with this many categories, whose names have this many characters.
+fn program_of_size(name: Str, months: Int, categories: Int, category_size: Int) -> Text {
+  var caps = json.object()
+  for number in 0..categories { caps = caps.put(number.zero_pad(category_size), 8) }
+  terms =
+    json.object().put("required_hours", 30).put("carryover_limit", 10).object("category_caps", caps)
+  json.object().put("name", name).put("cycle_months", months).object("rules", terms).finish()
+}
+
+test "a program can be at all of its limits at once, but not past any" {
+  with_server(() => {
+    expect admin().post("/programs", program_of_size("é".repeat(200), 1200, 100, 40)).status()
+      == 201
+    for body in [
+      program_of_size("é".repeat(201), 1200, 100, 40),
+      program_of_size("Law", 1201, 100, 40),
+      program_of_size("Law", 1200, 101, 40),
+      program_of_size("Law", 1200, 1, 41),
+    ] {
+      expect admin().post("/programs", body).status() == 400
+    }
+
+    expect admin().get("/programs").int_at("items.size") == 1
+  })
+}

@@ -2,6 +2,7 @@ import keys
 import sql
 import tasks
 import server/scenarios
+import ./hours { Hours }
 import ./office {
   add_person, add_program, admin, earn, first_cycle, refused_by, rules, with_server,
 }
@@ -45,6 +46,20 @@ test "carried hours are good for the next cycle only, and a course isn't credite
     third = office.renew(ann.client, second).int_at("next.id")
     expect ann.client.get("/cycles/{third}").json_at("carried_in") == "0.00"
     expect office.renew(ann.client, third).text_at("code") == "hours_short"
+  })
+}
+
+test "after an early renewal, a course from the rest of the cycle's dates fits in neither cycle" {
+  with_server(() => {
+    (cy, rex) = (add_person("cy"), add_person("rex", "reviewer"))
+    cycle = first_cycle(cy, add_program(), "2026-06-01")
+    earn(cy, rex, cycle, "A", 30, completed_on: "2026-06-01")
+    next = office.renew(cy.client, cycle).int_at("next.id")
+
+    for (target, status, code) in [(cycle, 409, "already_renewed"), (next, 400, "outside_cycle")] {
+      refused = office.submit(cy, target, "B", completed_on: "2027-03-01")
+      expect refused.status() == status and refused.text_at("code") == code
+    }
   })
 }
 
@@ -123,6 +138,29 @@ test "a repeat of an earlier cycle's credit stops a renewal, and a pair in earli
     // An administrator can see Bo's B-1 too.
     expect office.renew(admin(), cys_first).text_at("code") == "already_renewed"
     expect office.renew(admin(), cys_second).status() == 201
+  })
+}
+
+test "a repeat with 20 corrections can't be canceled, though that keeps its cycle from renewing" {
+  with_server(() => {
+    (ed, rex) = (add_person("ed"), add_person("rex", "reviewer"))
+    first = first_cycle(ed, add_program(), "2025-06-01")
+    original = office.submit(ed, first, "Part A", 30, completed_on: "2025-06-01").int_at("id")
+    _ = office.credit(rex, original)
+    second = office.renew(ed.client, first).int_at("next.id")
+    earn(ed, rex, second, "B-1", 30, completed_on: "2026-06-01")
+    repeat = office.earn_with_older_key(rex, second, "Part 🅰", 5)
+    for n in 1..=20 {
+      expect office.correct(rex, repeat, Hours.units(500 - n)).status() == 200
+    }
+
+    for (refused, code) in [
+      (office.correct(rex, repeat, 0), "too_many_corrections"),
+      (office.correct(rex, original, 0), "already_renewed"),
+      (office.renew(ed.client, second), "duplicate_course"),
+    ] {
+      expect refused.status() == 409 and refused.text_at("code") == code
+    }
   })
 }
 

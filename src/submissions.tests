@@ -93,6 +93,19 @@ test "a letter or a number in a circle or a square is a repeat of the plain one,
   })
 }
 
+test "courses are told apart by spelling alone, which can refuse a new one or miss a repeat" {
+  with_server(() => {
+    fay = add_person("fay")
+    cycle = first_cycle(fay, add_program(), "2026-06-01")
+    for code in ["Level I-II", "ETH-101", "Unit 1½", "ETH-1O1", "Unit 1 1/2"] {
+      expect office.submit(fay, cycle, code, completed_on: "2026-06-01").status() == 201
+    }
+
+    refused = office.submit(fay, cycle, "Level III", completed_on: "2026-06-01")
+    expect refused.status() == 409 and refused.text_at("code") == "duplicate_course"
+  })
+}
+
 test "a stored course is a repeat of what it spells today, and not of what its key was made from" {
   with_server(() => {
     ann = add_person("ann")
@@ -149,6 +162,21 @@ test "a full cycle of older keys with the longest names renews, unless its last 
 
     _ = office.correct(rex, repeat, 0)
     expect office.renew(ann.client, full).status() == 201
+  })
+}
+
+test "a rejected submission still takes up room in a full cycle, and a withdrawn one doesn't" {
+  with_server(() => {
+    (ann, rex) = (add_person("ann"), add_person("rex", "reviewer"))
+    cycle = first_cycle(ann, add_program(), "2026-06-01")
+    fill_with_older_keys(cycle, 1000)
+
+    expect office.reject(rex, 1).status() == 200
+    refused = office.submit(ann, cycle, "A", completed_on: "2026-06-01")
+    expect refused.status() == 409 and refused.text_at("code") == "too_many_submissions"
+
+    expect ann.client.delete("/submissions/2").status() == 204
+    expect office.submit(ann, cycle, "A", completed_on: "2026-06-01").status() == 201
   })
 }
 
