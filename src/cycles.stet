@@ -14,9 +14,10 @@ import ./calendar
 import ./hours { Amount, ExtraHours }
 import ./inputs { OnlyKnown, Paging }
 import ./programs { Program, Rules }
+import ./timeouts
 
 pub fn add_routes(edit router: http.Router<Text>) {
-  router.with(inputs.reads_notes, group => group.read("GET /cycles", list_cycles))
+  router.with(timeouts.for_listing_notes, group => group.read("GET /cycles", list_cycles))
   router.read("GET /cycles/:id", show_cycle)
 }
 

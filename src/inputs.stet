@@ -41,7 +41,3 @@ pub OnlyKnown<Filter: http.Query> is http.Input {
 const query_names<T: http.Query>: List<Str> = format.names_of<T, http.InQuery>()
 
 pub data NoFilter is http.Query {}
-
-// For a list whose rows can each have 20 notes. Its largest page is 24 MB of JSON, which takes
-// about all of the default 250 ms to read, and more on a busy machine.
-pub const reads_notes = http.Options { cpu: 2s }

@@ -17,7 +17,7 @@ pub fn add_routes(edit router: http.Router<Text>) {
   router.read("GET /programs/:id", show_program)
   router.change("POST /programs", add_program)
   router.with(
-    http.Options { time_limit: timeouts.rule_change },
+    timeouts.for_changing_rules,
     group => group.change("PUT /programs/:id", change_program),
   )
 }

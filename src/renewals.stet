@@ -13,10 +13,14 @@ import ./hours { Amount }
 import ./programs { Program }
 import ./standings { Progress }
 import ./submissions { Keyed }
+import ./timeouts
 
 pub fn add_routes(edit router: http.Router<Text>) {
   // This names the cycle and not the certificate, so a request that's sent twice can't renew twice.
-  router.with(submissions.compares_courses, group => group.change("POST /cycles/:id/renew", renew))
+  router.with(
+    timeouts.for_comparing_courses,
+    group => group.change("POST /cycles/:id/renew", renew),
+  )
 }
 
 // Returns the hours that carry over, or fails if the cycle can't be renewed today.

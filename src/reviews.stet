@@ -13,9 +13,10 @@ import ./hours { Amount }
 import ./inputs { Note }
 import ./standings
 import ./submissions { CourseHours, Status, Submission }
+import ./timeouts
 
 pub fn add_routes(edit router: http.Router<Text>) {
-  router.with(submissions.compares_courses, group => {
+  router.with(timeouts.for_comparing_courses, group => {
     group.change("POST /submissions/:id/credit", credit)
     group.change("POST /submissions/:id/correct", correct)
   })

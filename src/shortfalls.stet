@@ -12,9 +12,10 @@ import ./cycles { Cycle }
 import ./hours { Hours }
 import ./inputs { OnlyKnown, Paging }
 import ./standings
+import ./timeouts
 
 pub fn add_routes(edit router: http.Router<Text>) {
-  router.with(inputs.reads_notes, group => {
+  router.with(timeouts.for_listing_notes, group => {
     group.query("GET /shortfalls", list_shortfalls)
     group.query("GET /unrenewed", list_unrenewed)
   })

@@ -19,9 +19,12 @@ import ./standings
 import ./timeouts
 
 pub fn add_routes(edit router: http.Router<Text>) {
-  router.with(inputs.reads_notes, group => group.read("GET /submissions", list_submissions))
+  router.with(timeouts.for_listing_notes, group => group.read("GET /submissions", list_submissions))
   router.read("GET /submissions/:id", show_submission)
-  router.with(compares_courses, group => group.change("POST /cycles/:id/submissions", submit))
+  router.with(
+    timeouts.for_comparing_courses,
+    group => group.change("POST /cycles/:id/submissions", submit),
+  )
   router.change("DELETE /submissions/:id", withdraw)
 }
 
@@ -159,10 +162,6 @@ fn duplicate_course() -> error.Error {
     code: "duplicate_course",
   )
 }
-
-// For a route that reaches `with_current_keys`. With a time limit of its own, its CPU limit is for
-// each stretch between waits, and not for the whole request.
-pub const compares_courses = http.Options { time_limit: timeouts.request }
 
 // Returns true if one of the submissions is for the course that has this key.
 pub fn has_course(edit tx: Tx, among: sql.Rows<Submissions>, course_key: List<u8>) -> Bool {
