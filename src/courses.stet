@@ -1,7 +1,33 @@
-// What makes two submissions the same course.
+// A course counts once for each professional, across all of their cycles and certificates. Two
+// submissions are for the same course if they have the same key, as keys are made today.
+//
+// A stored key is never replaced, since a decided submission can't be changed. Older versions took
+// more spellings for different courses, so a holder may already have one course pending or credited
+// twice. That's why each step toward a renewal has a check:
+//
+//   Step        Check              Looks for             Among the holder's
+//   submitting  check_submitting   the new course        pending and credited submissions
+//   crediting   check_crediting    that course           other credits
+//   raising     check_crediting    that course           other credits
+//   renewing    check_renewing     the cycle's credits   other credits, in any cycle
+//
+// Lowering or canceling a credit has no check, since that's how a repeat is put right.
+//
+// The unique index `course_counts_once` covers a holder's pending and credited submissions too, but
+// by their stored keys. So it stops a repeat among those that this version stored, even in a race,
+// and can't compare one of those with an older one. Only the checks here do that.
+//
+// Add a route that calls one of them under `timeouts.for_comparing_courses`.
+import error
 import sha256
-import text_search
-import unicode
+import sql { Row }
+import server/db { Tx }
+import ./access { Reviewer, Submissions }
+import ./cycles { Cycle }
+import ./spellings { plain_spelling }
+import ./submissions { Submission }
+
+// ## Keys
 
 // Each stored key has the version that made it. Raise this with any change to how keys are made.
 pub const key_version = 4
@@ -13,110 +39,98 @@ pub fn key(provider: Str, code: Str) -> List<u8> {
   copy sha256.sha256("{key_version} {plain_spelling(provider)} {plain_spelling(code)}")[..]
 }
 
-// Leaves out case, accents, invisible characters and separators. A separator between two digits
-// still counts, since 1.11 and 11.1 are different courses.
-fn plain_spelling(typed: Str) -> Text {
-  var plain = "", is_after_digit = false, is_after_separator = false
-  for folded in fold(typed).chars {
-    if unicode.is_default_ignorable(folded) or is_accent(folded) or is_frame(folded) { continue }
-    c = ascii_twin(folded)
-    if not is_significant(c) {
-      is_after_separator = true
-      continue
+// ## The checks
+
+// `own` are all of the holder's submissions.
+pub fn check_submitting(edit tx: Tx, own: sql.Rows<Submissions>, course_key: List<u8>) {
+  if has_course(edit tx, own.where("status <> 'rejected'"), course_key) { fail already_submitted() }
+}
+
+pub fn already_submitted() -> error.Error {
+  error.conflict(
+    "That course is already credited, or waiting for review.",
+    code: "duplicate_course",
+  )
+}
+
+// This is for crediting a pending submission, and for raising a credit.
+pub fn check_crediting(edit tx: Tx, reviewer: Reviewer, submission: Submission) {
+  others = reviewer.submissions()
+    .read_only()
+    .where("holder_id = {submission.holder_id} and status = 'credited' and id <> {submission.id}")
+  if has_course(edit tx, others, key(submission.provider, submission.course_code)) {
+    fail error.conflict("That course is already credited.", code: "duplicate_course")
+  }
+}
+
+// `visible` has to include all of the holder's submissions.
+pub fn check_renewing(edit tx: Tx, visible: sql.Rows<Submissions>, cycle: Cycle) {
+  credits = visible.where("holder_id = {cycle.holder_id} and status = 'credited'")
+  check_credited_once(cycle.id.value, with_current_keys(edit tx, credits))
+}
+
+pub fn check_credited_once(cycle_id: Int, credits: [Keyed]) {
+  claim fails == any one in credits {
+    one.cycle_id == cycle_id
+      and any other in credits { other.id != one.id and other.key == one.key }
+  }
+
+  var in_cycle = Map<List<u8>, Int>()
+  for at, credit in credits {
+    invariant every done in credits[..at] { done.cycle_id != cycle_id or in_cycle.has(done.key) }
+    invariant every key, id in in_cycle { credits.has(Keyed { id, cycle_id, key }) }
+
+    if credit.cycle_id == cycle_id { in_cycle[credit.key] = credit.id }
+  }
+
+  for other in credits {
+    if in_cycle.get(other.key) is some(id) and id != other.id {
+      fail error.conflict(
+        "Submissions {other.id} and {id} credit the same course, so a reviewer has to cancel one.",
+        code: "duplicate_course",
+      )
+    }
+  }
+}
+
+// ## Reading stored keys
+
+// Returns true if one of the submissions is for the course that has this key.
+fn has_course(edit tx: Tx, among: sql.Rows<Submissions>, course_key: List<u8>) -> Bool {
+  candidates = among.where("course_key = {course_key} or key_version <> {key_version}")
+  with_current_keys(edit tx, candidates).any(stored => stored.key == course_key)
+}
+
+// A submission, with its course's key as it's made today.
+pub data Keyed { id: Int, cycle_id: Int, key: List<u8> }
+
+data Spelling is Row {
+  id: Int,
+  cycle_id: Int,
+  provider: Text,
+  course_code: Text,
+  course_key: List<u8>,
+  key_version: Int,
+}
+
+// A key that another version made is worked out again.
+fn Spelling.current_key(self) -> List<u8> {
+  if @key_version == key_version { @course_key } else { key(@provider, @course_code) }
+}
+
+fn with_current_keys(edit tx: Tx, rows: sql.Rows<Submissions>) -> List<Keyed> {
+  spellings: sql.Rows<Spelling> =
+    "select id, cycle_id, provider, course_code, course_key, key_version from {rows}"
+
+  // A page at a time, so that no stretch is long, and other requests get their turns.
+  var keyed = List<Keyed>(), wanted = db.PageRequest { limit: 100 }
+  loop {
+    page = tx.page<Spelling>(spellings, "id", wanted)
+    for stored in page.items {
+      keyed.push(Keyed { id: stored.id, cycle_id: stored.cycle_id, key: stored.current_key() })
     }
 
-    if is_after_digit and is_after_separator and c.is_digit() { plain.push('-') }
-    plain.push_char(c)
-    is_after_digit = c.is_digit()
-    is_after_separator = false
-  }
-
-  plain
-}
-
-// Returns the text in lower case and in plain characters, with any accents that remain split off.
-fn fold(typed: Str) -> Text {
-  var unmarked = ""
-  for c in typed.chars {
-    if enclosed_text(c) is some(inside) {
-      unmarked.add(inside)
-    } else {
-      // Normalizing would turn a trademark sign into letters.
-      unmarked.push_char(if is_trademark_sign(c) { ' ' } else { c })
-    }
-  }
-
-  // text_search knows letters like ł and ø, which Unicode doesn't split.
-  unicode.nfkd(text_search.fold(unicode.name_key(unicode.nfkc(unmarked))))
-}
-
-fn is_trademark_sign(c: Char) -> Bool { c is '™' | '℠' | '\u{1f16a}'..='\u{1f16c}' }
-
-// Returns the letter or the number that `c` shows in a circle or a square, if it's one that
-// normalizing leaves alone.
-fn enclosed_text(c: Char) -> Text? {
-  match c {
-    '🅐'..='🅩' => "{Char(u8(Int(c) - Int('🅐')) + 'a')}"
-    '🅰'..='🆉' => "{Char(u8(Int(c) - Int('🅰')) + 'a')}"
-    '🆥' => "d"
-    '⓿' | '🄋' | '🄌' => "0"
-    '⓵'..='⓾' => "{Int(c) - Int('⓵') + 1}"
-    '❶'..='❿' => "{Int(c) - Int('❶') + 1}"
-    '➀'..='➉' => "{Int(c) - Int('➀') + 1}"
-    '➊'..='➓' => "{Int(c) - Int('➊') + 1}"
-    '🔟' => "10"
-    '⓫'..='⓴' => "{Int(c) - Int('⓫') + 11}"
-    '㉈'..='㉏' => "{(Int(c) - Int('㉈') + 1) * 10}"
-    else => none
-  }
-}
-
-// These draw a circle, a square or a key around the character before them.
-fn is_frame(c: Char) -> Bool { c is '\u{20dd}' | '\u{20de}' | '\u{20e3}' }
-
-// In other scripts, a mark is part of a word's spelling. So are the two that voice a Japanese kana.
-fn is_accent(c: Char) -> Bool {
-  unicode.category(c) is :nonspacing_mark | :spacing_mark
-    and unicode.script(c) is :common | :inherited | :cyrillic | :hebrew | :arabic
-    and c is not '\u{3099}' | '\u{309a}'
-}
-
-// Everything else is a separator. This lists what counts, because Unicode has hundreds of dashes,
-// apostrophes, dots and blanks, and one that was missed would let a course in twice. Some of those
-// are modifier letters. The signs tell C, C# and C++ apart.
-fn is_significant(c: Char) -> Bool {
-  c is '#' | '$' | '%' | '&' | '*' | '+' | '<' | '=' | '>' | '@'
-    or unicode.category(c) is :uppercase_letter | :lowercase_letter | :titlecase_letter
-      | :other_letter | :nonspacing_mark | :spacing_mark | :decimal_number | :letter_number
-      | :other_number | :private_use | :unassigned
-}
-
-// Returns the ASCII character that `c` would be taken for, or else `c`. Case has been folded, so a
-// Greek or Cyrillic letter goes by how its capital looks.
-fn ascii_twin(c: Char) -> Char {
-  if unicode.digit_value(c) is some(digit) { return Char(u8(digit) + '0') }
-
-  match c {
-    '\u{3b1}' | '\u{430}' => 'a'
-    '\u{3b2}' | '\u{432}' => 'b'
-    '\u{441}' => 'c'
-    '\u{3b5}' | '\u{435}' => 'e'
-    '\u{3b7}' | '\u{43d}' => 'h'
-    '\u{3b9}' | '\u{456}' | '\u{4cf}' => 'i'
-    '\u{3f3}' | '\u{458}' => 'j'
-    '\u{3ba}' | '\u{43a}' => 'k'
-    '\u{3bc}' | '\u{43c}' => 'm'
-    '\u{3bd}' => 'n'
-    '\u{3bf}' | '\u{43e}' => 'o'
-    '\u{3c1}' | '\u{440}' => 'p'
-    '\u{455}' => 's'
-    '\u{3c4}' | '\u{442}' => 't'
-    '\u{3c7}' | '\u{445}' => 'x'
-    '\u{3c5}' | '\u{443}' | '\u{4af}' => 'y'
-    '\u{3b6}' => 'z'
-    '\u{266f}' => '#'  // the musical sharp
-    '\u{2217}' => '*'
-    '\u{2795}' => '+'
-    else => c
+    if page.next is none { return keyed }
+    wanted.after = page.next
   }
 }

@@ -1,4 +1,5 @@
 import codec
+import unicode
 import ./characters { chars_that_are }
 
 test "a course is the same however it's typed" {

@@ -8,11 +8,11 @@ import server/row
 import server/verbs { Verbs }
 import ./access { Renewer }
 import ./calendar
+import ./courses
 import ./cycles { Cycle, CycleView, Opening }
 import ./hours { Amount }
 import ./programs { Program }
 import ./standings { Progress }
-import ./submissions { Keyed }
 import ./timeouts
 
 pub fn add_routes(edit router: http.Router<Text>) {
@@ -58,32 +58,6 @@ fn approve(progress: Progress, today: Date) -> Amount {
   standing.carryover
 }
 
-// An older version of the key may have let a course be credited twice. `credits` are all of the
-// holder's.
-fn check_credited_once(cycle_id: Int, credits: [Keyed]) {
-  claim fails == any one in credits {
-    one.cycle_id == cycle_id
-      and any other in credits { other.id != one.id and other.key == one.key }
-  }
-
-  var in_cycle = Map<List<u8>, Int>()
-  for at, credit in credits {
-    invariant every done in credits[..at] { done.cycle_id != cycle_id or in_cycle.has(done.key) }
-    invariant every key, id in in_cycle { credits.has(Keyed { id, cycle_id, key }) }
-
-    if credit.cycle_id == cycle_id { in_cycle[credit.key] = credit.id }
-  }
-
-  for other in credits {
-    if in_cycle.get(other.key) is some(id) and id != other.id {
-      fail error.conflict(
-        "Submissions {other.id} and {id} credit the same course, so a reviewer has to cancel one.",
-        code: "duplicate_course",
-      )
-    }
-  }
-}
-
 data Renewal is Json { renewed: CycleView, next: CycleView }
 
 fn renew(renewer: Renewer, edit tx: Tx, id: Int) -> Created<Renewal> {
@@ -94,7 +68,9 @@ fn renew(renewer: Renewer, edit tx: Tx, id: Int) -> Created<Renewal> {
     }
   }
 
-  claim before close(_, _, closed, _, _) { check_credited_once(closed.id.value, _) returned _ }
+  claim before close(_, _, closed, _, _) {
+    courses.check_credited_once(closed.id.value, _) returned _
+  }
 
   // The next is the same certificate's, and no day is in both or in neither.
   claim before cycles.open(_, _, _, opening) {
@@ -114,8 +90,7 @@ fn renew(renewer: Renewer, edit tx: Tx, id: Int) -> Created<Renewal> {
   today = calendar.today()
   visible = access.visible_submissions(renewer.user)
   carryover = approve(standings.progress(edit tx, visible, cycle), today)
-  credits = visible.where("holder_id = {cycle.holder_id} and status = 'credited'")
-  check_credited_once(cycle.id.value, submissions.with_current_keys(edit tx, credits))
+  courses.check_renewing(edit tx, visible, cycle)
   renewed = close(edit tx, renewer, cycle, today, carryover)
 
   program = row.required(tx.one<Program>("""

@@ -37,7 +37,7 @@ fn credit(reviewer: Reviewer, edit tx: Tx, id: Int, given: Credit) -> Submission
   submission = find_pending(edit tx, reviewer, id)
   credited = given.hours else submission.hours
   check_was_submitted(submission, credited)
-  refuse_if_already_credited(edit tx, reviewer, submission)
+  courses.check_crediting(edit tx, reviewer, submission)
 
   if submission.is_make_up {
     cycle = row.required(tx.find<Cycle>(reviewer.cycles(), submission.cycle_id))
@@ -51,17 +51,6 @@ fn credit(reviewer: Reviewer, edit tx: Tx, id: Int, given: Credit) -> Submission
 fn check_was_submitted(submission: Submission, credited: Amount) {
   if credited > submission.hours {
     fail error.bad_request("That's more hours than were submitted.", code: "more_than_submitted")
-  }
-}
-
-// An older version of the key may have let a second spelling of a course be submitted.
-fn refuse_if_already_credited(edit tx: Tx, reviewer: Reviewer, submission: Submission) {
-  others = reviewer.submissions()
-    .read_only()
-    .where("holder_id = {submission.holder_id} and status = 'credited' and id <> {submission.id}")
-  course_key = courses.key(submission.provider, submission.course_code)
-  if submissions.has_course(edit tx, others, course_key) {
-    fail error.conflict("That course is already credited.", code: "duplicate_course")
   }
 }
 
@@ -135,9 +124,7 @@ fn correct(reviewer: Reviewer, edit tx: Tx, id: Int, given: NewCorrection) -> Su
   cycle = row.required(tx.find<Cycle>(reviewer.cycles(), submission.cycle_id))
   credited = check_correctable(submission, cycle, given.hours)
 
-  // A course that an older key let be credited twice gets no more, until one of the two is
-  // canceled.
-  if given.hours > credited { refuse_if_already_credited(edit tx, reviewer, submission) }
+  if given.hours > credited { courses.check_crediting(edit tx, reviewer, submission) }
   save_correction(edit tx, reviewer, id, given)
 }
 

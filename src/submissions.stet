@@ -134,9 +134,7 @@ fn submit(caller: SignedIn<Text>, edit tx: Tx, id: Int, new: NewSubmission) -> C
   }
 
   course_key = courses.key(new.provider, new.course_code)
-  if has_course(edit tx, own.read_only().where("status <> 'rejected'"), course_key) {
-    fail duplicate_course()
-  }
+  courses.check_submitting(edit tx, own.read_only(), course_key)
 
   is_make_up = new.completed_on > cycle.ends_on
   if is_make_up {
@@ -152,60 +150,8 @@ fn submit(caller: SignedIn<Text>, edit tx: Tx, id: Int, new: NewSubmission) -> C
         {new.category}, {new.hours}, {new.completed_on}, {is_make_up})
       on conflict (holder_id, course_key) where status <> 'rejected' do nothing returning *
       """)
-      else fail duplicate_course()
+      else fail courses.already_submitted()
   )
-}
-
-fn duplicate_course() -> error.Error {
-  error.conflict(
-    "That course is already credited, or waiting for review.",
-    code: "duplicate_course",
-  )
-}
-
-// Returns true if one of the submissions is for the course that has this key.
-pub fn has_course(edit tx: Tx, among: sql.Rows<Submissions>, course_key: List<u8>) -> Bool {
-  candidates = among.where("course_key = {course_key} or key_version <> {courses.key_version}")
-  with_current_keys(edit tx, candidates).any(stored => stored.key == course_key)
-}
-
-// A submission, with its course's key as it's made today.
-pub data Keyed { id: Int, cycle_id: Int, key: List<u8> }
-
-data Spelling is Row {
-  id: Int,
-  cycle_id: Int,
-  provider: Text,
-  course_code: Text,
-  course_key: List<u8>,
-  key_version: Int,
-}
-
-// A key that another version made is worked out again. It isn't replaced, since a decided
-// submission can't be changed, and two that are already stored may now have the same one.
-fn Spelling.current_key(self) -> List<u8> {
-  if @key_version == courses.key_version {
-    @course_key
-  } else {
-    courses.key(@provider, @course_code)
-  }
-}
-
-pub fn with_current_keys(edit tx: Tx, rows: sql.Rows<Submissions>) -> List<Keyed> {
-  spellings: sql.Rows<Spelling> =
-    "select id, cycle_id, provider, course_code, course_key, key_version from {rows}"
-
-  // A page at a time, so that no stretch is long, and other requests get their turns.
-  var keyed = List<Keyed>(), wanted = db.PageRequest { limit: 100 }
-  loop {
-    page = tx.page<Spelling>(spellings, "id", wanted)
-    for stored in page.items {
-      keyed.push(Keyed { id: stored.id, cycle_id: stored.cycle_id, key: stored.current_key() })
-    }
-
-    if page.next is none { return keyed }
-    wanted.after = page.next
-  }
 }
 
 fn withdraw(caller: SignedIn<Text>, edit tx: Tx, id: Int) {
