@@ -3,7 +3,6 @@ import error
 import json { Json }
 import sql { Row }
 import time { Date }
-import unicode
 import server/db { Page, Tx }
 import server/http { Created, MaybeStaff }
 import server/row
@@ -12,7 +11,8 @@ import server/verbs { Verbs }
 import ./access { Administrator, Certificates, Role }
 import ./calendar
 import ./cycles { Opening }
-import ./inputs { Name, OnlyKnown, Paging }
+import ./inputs { OnlyKnown, Paging }
+import ./numbers { Number }
 import ./programs { Program }
 
 pub fn add_routes(edit router: http.Router<Text>) {
@@ -66,30 +66,6 @@ fn show_certificate(user: MaybeStaff<Text>, id: Int) -> Certificate {
   error.found(db.find<Certificate>(visible(user), id))
 }
 
-// A stray character would make a number that's taken look free.
-type Number = Name
-  where is_plainly_written(it),
-    "may have only visible letters, their accents, digits and printable ASCII"
-
-fn is_plainly_written(number: Str) -> Bool {
-  var is_on_letter = false
-  for c in number.chars {
-    if is_invisible(c) { return false }
-    if is_on_letter and unicode.category(c) is :nonspacing_mark | :spacing_mark { continue }
-    is_on_letter = unicode.is_letter(c)
-
-    // Unicode counts the Chinese digits as letters, apart from their zero.
-    if not (is_on_letter or unicode.is_digit(c) or c is '〇' | ' '..='~') { return false }
-  }
-
-  true
-}
-
-// The last three are blanks in Egyptian and Khitan, which Unicode counts as letters and a mark.
-fn is_invisible(c: Char) -> Bool {
-  unicode.is_default_ignorable(c) or c is '\u{13441}' | '\u{13442}' | '\u{16fe4}'
-}
-
 data NewCertificate is Json { number: Number, holder_id: Int, program_id: Int, starts_on: Date }
 
 fn issue(admin: Administrator, edit tx: Tx, new: NewCertificate) -> Created<Certificate> {
@@ -112,14 +88,7 @@ fn issue(admin: Administrator, edit tx: Tx, new: NewCertificate) -> Created<Cert
     "isn't a professional",
   )
 
-  // The conflict is with any spelling of the number, by the index `number_is_issued_once`.
-  id = tx.execute_one<Int>("""
-    insert into {admin.certificates()} (number, holder_id, program_id)
-    values ({new.number}, {holder_id}, {new.program_id})
-    on conflict do nothing returning id
-    """)
-    else fail error.conflict("Another certificate has that number.", code: "number_taken")
-
+  id = numbers.add_certificate(edit tx, admin, new.number, holder_id, new.program_id)
   first = Opening {
     certificate_id: id,
     holder_id,

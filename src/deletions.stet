@@ -6,6 +6,7 @@ import server/row
 import server/verbs { Verbs }
 import ./access { Administrator }
 import ./cycles { Cycle }
+import ./numbers
 
 pub fn add_routes(edit router: http.Router<Text>) {
   router.change("DELETE /certificates/:id", delete_certificate)
@@ -58,18 +59,5 @@ fn delete_certificate(admin: Administrator, edit tx: Tx, id: Int) {
 fn erase(edit tx: Tx, admin: Administrator, only_cycle: Cycle) {
   tx.execute("delete from {admin.uncredited_submissions()} where cycle_id = {only_cycle.id}")
   tx.must_change("delete from {admin.cycles()} where id = {only_cycle.id}")
-  number = row.required(
-    tx.execute_one<Text>(
-      "delete from {admin.certificates()} where id = {only_cycle.certificate_id} returning number"
-    )
-  )
-
-  // Of a number's stored spellings, only the oldest is in `number_is_issued_once`. If that was this
-  // one, the next takes its place, or the number could be issued while someone still holds it.
-  tx.execute("""
-    update {admin.certificates()} set has_older_twin = false
-    where has_older_twin and id = (
-      select min(twin.id) from {admin.certificates()} twin
-      where lower(btrim(twin.number) collate "C") = lower(btrim({number}::text) collate "C"))
-    """)
+  numbers.remove_certificate(edit tx, admin, only_cycle.certificate_id)
 }

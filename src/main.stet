@@ -15,6 +15,7 @@ import ./cycles
 import ./database
 import ./deletions
 import ./extensions
+import ./numbers
 import ./programs
 import ./renewals
 import ./reviews
@@ -36,6 +37,7 @@ claim never uses extensions.save_extension except [extensions.extend]
 
 // This is the only way to delete a certificate.
 claim never uses deletions.erase except [deletions.delete_certificate]
+claim never uses numbers.remove_certificate except [deletions.erase]
 
 // Nothing else writes to the database. Before you list another, test who may call it.
 claim never uses Db.write except [
