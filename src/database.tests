@@ -26,7 +26,7 @@ const first_release_rows: Sql = """
   """
 
 test "an upgrade keeps the credits that were given, and gives no more for the same course" {
-  test_db.run(main.main, Migrations.steps[..14], inserts: [first_release_rows], () => {
+  test_db.run(main.main, migrations.first_release, inserts: [first_release_rows], () => {
     (ann, rex) = (office.sign_in("ann", 2), office.sign_in("rex", 3))
     expect office.submit(ann, 1, "Marys").text_at("code") == "duplicate_course"
     expect office.credit(rex, 3).text_at("code") == "duplicate_course"
@@ -42,7 +42,7 @@ test "an upgrade keeps the credits that were given, and gives no more for the sa
 }
 
 test "a course that was credited twice is only corrected down, until one credit is canceled" {
-  test_db.run(main.main, Migrations.steps[..14], inserts: [first_release_rows], () => {
+  test_db.run(main.main, migrations.first_release, inserts: [first_release_rows], () => {
     rex = office.sign_in("rex", 3)
     for id in [1, 2] {
       expect office.correct(rex, id, 1).status() == 200
@@ -56,7 +56,7 @@ test "a course that was credited twice is only corrected down, until one credit 
 }
 
 test "an upgrade gives a stored cycle no extensions or make-ups, and keeps its deadline" {
-  test_db.run(main.main, Migrations.steps[..14], inserts: [first_release_rows], () => {
+  test_db.run(main.main, migrations.first_release, inserts: [first_release_rows], () => {
     ann = office.sign_in("ann", 2).client
     stored = ann.get("/cycles/1")
     expect stored.text_at("deadline") == "2027-12-31" and stored.json_at("extensions") == "[]"
@@ -64,6 +64,9 @@ test "an upgrade gives a stored cycle no extensions or make-ups, and keeps its d
     expect ann.get("/cycles/1/standing").json_at("make_up") == "0.00"
   })
 }
+
+// Until that release, a number could be issued in several spellings.
+const before_corrections_release = migrations.first_release + migrations.stricter_release
 
 // Ann and Bo were issued three spellings of one number, and Ann has another number too.
 const twin_numbers: Sql = """
@@ -79,7 +82,7 @@ const twin_numbers: Sql = """
   """
 
 test "an upgrade keeps the spellings of a number that were issued, and issues no more" {
-  test_db.run(main.main, Migrations.steps[..26], inserts: [twin_numbers], () => {
+  test_db.run(main.main, before_corrections_release, inserts: [twin_numbers], () => {
     (admin, bo) = (office.admin(), office.sign_in("bo", 3))
     for index, number in ["rn-1", "RN-1", " RN-1", "RN-2"] {
       stored = admin.get("/certificates/{index + 1}")
@@ -95,7 +98,7 @@ test "an upgrade keeps the spellings of a number that were issued, and issues no
 
 test "a number stays taken until the last of its spellings is deleted" {
   order = each([1, 2, 3], [1, 3, 2], [2, 1, 3], [3, 2, 1])
-  test_db.run(main.main, Migrations.steps[..26], inserts: [twin_numbers], () => {
+  test_db.run(main.main, before_corrections_release, inserts: [twin_numbers], () => {
     bo = office.sign_in("bo", 3)
     expect office.delete_certificate(4).status() == 204  // This has the other number.
     shown = order.map(id => office.admin().get("/certificates/{id}").body)
@@ -111,7 +114,7 @@ test "a number stays taken until the last of its spellings is deleted" {
 }
 
 test "a number stays taken while two of its three spellings are deleted at once" {
-  test_db.run(main.main, Migrations.steps[..26], inserts: [twin_numbers], () => {
+  test_db.run(main.main, before_corrections_release, inserts: [twin_numbers], () => {
     bo = office.sign_in("bo", 3)
     statuses = simulate(only: [], () => tasks.map_index(3, i => match i {
       0 => office.issue(bo, 1, "Rn-1").status()
