@@ -93,7 +93,7 @@ with the same `Idempotency-Key` header is done once, except that each request fo
 Every submission shows its `corrections`, oldest first, each with `from`, `to`, `reviewer_id`,
 `corrected_at` and `note`, and whether it `is_make_up`. Every cycle shows its `deadline`, and its
 `extensions`, oldest first, each with `until`, `extra_hours`, `administrator_id`, `granted_at` and
-`note`. NOTES.md has the smaller rules, and src/migrations.stet has the tables.
+`note`. NOTES.md has the smaller rules, and src/tables.sql has the tables.
 
 ## Limits
 - **A course counts once for each professional,** across all of their certificates. If an earlier

@@ -1,4 +1,5 @@
-// The rules that the database itself keeps today, whichever route or program writes.
+// The rules that the database itself keeps today, whichever route or program writes. Its tables,
+// constraints and indexes are in tables.sql.
 //
 // Each is a step that migrations.stet lists, so never edit one. To change a rule, add another under
 // a new name, drop the old one, and move that one to the end of migrations.stet. Keep each rule's

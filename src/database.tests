@@ -9,6 +9,56 @@ import ./office
 with scenarios
 with Keys, keys.KeyChecks = office.test_keys()
 
+// ## What a reader is shown
+
+const shown_tables: Sql = embed "tables.sql"
+const shown_rules: Str = embed "database.stet"
+
+fn texts(query: Sql) -> List<Text> {
+  test_db.rows(query).map(found => found[0] else panic("the query gives no nulls"))
+}
+
+// Returns a line for each column, constraint and index of our tables. It leaves out whether a
+// constraint was tried on the rows that were stored before it.
+fn layout() -> List<Text> {
+  lines = texts("""
+    with ours as (
+      select oid, relname from pg_class
+      where relnamespace = current_schema::regnamespace and relkind = 'r' and relname !~ '^(st_|acted_once$)')
+    select concat_ws(' ', relname, attname, format_type(atttypid, atttypmod), attnotnull,
+        pg_get_expr(adbin, adrelid))
+      from ours join pg_attribute on attrelid = ours.oid and attnum > 0 and not attisdropped
+      left join pg_attrdef on (adrelid, adnum) = (attrelid, attnum)
+    union all select relname || ' ' || pg_get_constraintdef(pg_constraint.oid)
+      from ours join pg_constraint on conrelid = ours.oid and contype <> 't'
+    union all select pg_get_indexdef(indexrelid) from ours join pg_index on indrelid = ours.oid
+    """)
+
+  lines.map(line => line.replace(" NOT VALID", "")).sorted()
+}
+
+test "tables.sql shows the tables that the migrations make" {
+  var shown = List<Text>()
+  test_db.run(main.main, [], autostart: false, existing: [shown_tables], () => { shown = layout() })
+  office.with_server(() => { expect not shown.is_empty() and shown == layout() })
+}
+
+test "database.stet shows just the rules that are in force" {
+  office.with_server(() => {
+    constants = shown_rules.lines().filter_map(line => line.strip_prefix("pub const "))
+    shown = constants.map(constant => copy constant.cut(' ').0)
+
+    // The library makes each rule out of triggers with names like st_rule_role_is_final_0.
+    in_force = texts("""
+      select distinct substring(tgname from '^st_rule_(.*)_[0-9]+$') from pg_trigger
+      where not tgisinternal
+      """)
+    expect not in_force.is_empty() and shown.sorted() == in_force.sorted()
+  })
+}
+
+// ## Upgrades
+
 // The first release made these keys. It credited Ann's course twice, and has it pending again.
 const first_release_rows: Sql = """
   insert into account (name, role) values ('ann', 'professional'), ('rex', 'reviewer');

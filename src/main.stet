@@ -1,5 +1,5 @@
-// The renewal office's server. Any number of copies can share the database. database.stet has its
-// rules, access.stet says who may do what, and NOTES.md lists the rules that must always hold.
+// The renewal office's server. Any number of copies can share the database. tables.sql has the
+// tables, access.stet says who may do what, and NOTES.md lists the rules that must always hold.
 
 import cores
 import keys

@@ -1,5 +1,5 @@
-// The history of the database, as the steps that each release added. For the rules that are in
-// force today, read database.stet.
+// The history of the database, as the steps that each release added. For what they add up to
+// today, read tables.sql and database.stet.
 //
 // At startup the server runs any step that it hasn't run before. To change the database, add a
 // release at the end, and never edit a step that has run.
@@ -38,8 +38,6 @@ pub const first_release: List<db.Step> = [
         category_caps jsonb not null)
       """,
   ),
-  // A cycle repeats its certificate's holder, so that each row says whose it is. The foreign key
-  // keeps the two the same.
   db.step(
     "create_certificate_and_cycle",
     """
@@ -69,7 +67,6 @@ pub const first_release: List<db.Step> = [
       create unique index one_open_cycle on cycle (certificate_id) where renewed_on is null
       """,
   ),
-  // `course_counts_once` covers all of a professional's cycles and certificates.
   db.step(
     "create_submission",
     """
@@ -137,9 +134,7 @@ pub const stricter_release: List<db.Step> = [
 
 // This release let reviewers correct credits, and took RN-1 and rn-1 for one number.
 const corrections_release: List<db.Step> = [
-  // Numbers that differ only in the case of A to Z, or in spaces at their ends, are one number.
-  // Where several are already stored, the first holds it in the index, and the rest stay as they
-  // are.
+  // Where a number was already stored in several spellings, the first holds it in the index.
   db.step(
     "one_spelling_of_a_number",
     """
@@ -151,9 +146,7 @@ const corrections_release: List<db.Step> = [
         where not has_older_twin
       """,
   ),
-  // A submission keeps its own corrections, oldest first, so one update changes its hours and
-  // says why. `corrector_id` repeats the last one's reviewer, since a rule that looked them up
-  // from the JSON would make all decisions take turns. The stored rows all pass the check.
+  // The stored rows all passed the check.
   db.step(
     "add_corrections",
     """
@@ -171,10 +164,8 @@ const corrections_release: List<db.Step> = [
 
 // This release let administrators extend deadlines, so that hours can be made up.
 const extensions_release: List<db.Step> = [
-  // A cycle keeps its own extensions, oldest first. The other columns repeat the last one's
-  // values, for queries and constraints. A foreign key checks the extender's role, since a rule
-  // with a subquery would slow every change of rules. The stored rows all pass the checks.
   db.step("index_roles", "alter table account add unique (id, role)"),
+  // The stored rows all passed the checks.
   db.step(
     "add_extensions",
     """
