@@ -3,6 +3,7 @@ import tasks
 import server/scenarios
 import ./characters { chars_that_are }
 import ./office { add_person, add_program, admin, rules, with_server }
+import ./plain_sql { refused_by, store }
 
 with scenarios
 with Keys, keys.KeyChecks = office.test_keys()
@@ -110,7 +111,7 @@ test "a number that was stored with a stray character keeps working, and reserve
     (ann, rex, program) = (add_person("ann"), add_person("rex", "reviewer"), add_program())
     cycle = office.first_cycle(ann, program)
     stray: Text = "RN-9\t"
-    expect office.refused_by(["update certificate set number = {stray}"]) is none
+    store(["update certificate set number = {stray}"])
     expect ann.client.get("/certificates/1").text_at("number") == stray
     office.earn(ann, rex, cycle, "A", 30)
     expect admin().get("/unrenewed?within_days=365").text_at("items.0.certificate_number") == stray
@@ -171,7 +172,7 @@ fn issue_by_sql(holder_id: Int) -> List<Sql> {
 test "the database lets only a professional hold a certificate" {
   with_server(() => {
     (ann, rex, _) = (add_person("ann"), add_person("rex", "reviewer"), add_program())
-    expect office.refused_by(issue_by_sql(rex.id)) == "held_by_a_professional"
-    expect office.refused_by(issue_by_sql(ann.id)) is none
+    expect refused_by(issue_by_sql(rex.id)) == "held_by_a_professional"
+    store(issue_by_sql(ann.id))
   })
 }

@@ -4,12 +4,10 @@ import keys
 import sql
 import tasks
 import server/scenarios { anonymous }
-import server/test_db
 import ./access
 import ./hours { Hours }
-import ./office {
-  Person, add_person, add_program, admin, correct, first_cycle, refused_by, with_server,
-}
+import ./office { Person, add_person, add_program, admin, correct, first_cycle, with_server }
+import ./plain_sql { all_rows, refused_by, store }
 
 with scenarios
 with Keys, keys.KeyChecks = office.test_keys()
@@ -112,12 +110,6 @@ test "a credit can be corrected past its deadline, but not once it's renewed" {
     expect correct(rex, id, 30).text_at("code") == "already_renewed"
     expect ann.client.get("/cycles/{next}").json_at("carried_in") == "4.00"
   })
-}
-
-fn all_rows() -> List<List<Text?>> {
-  test_db.rows(
-    "select cycle::text from cycle union all select submission::text from submission order by 1"
-  )
 }
 
 test "only a reviewer corrects, and a refusal changes nothing" {
@@ -277,7 +269,7 @@ test "the database changes a credit only with a correction that says so, and kee
     (ann, rex, roy) =
       (add_person("ann"), add_person("rex", "reviewer"), add_person("roy", "reviewer"))
     office.earn(ann, rex, first_cycle(ann, add_program()), "A", 5)
-    expect refused_by([correction_by(roy.id, 5, 4)]) is none
+    store([correction_by(roy.id, 5, 4)])
 
     for write in [
       correction_by(roy.id, 5, 3),
@@ -305,10 +297,10 @@ test "the database changes a credit only with a correction that says so, and kee
         == "decision_is_only_corrected"
     }
 
-    expect refused_by([
+    store([
       "update submission set credited_hours = 3, corrections = corrections || {next}::text::jsonb",
-    ]) is none
-    expect refused_by([correction_by(rex.id, 3, 0)]) is none
+    ])
+    store([correction_by(rex.id, 3, 0)])
     expect refused_by([correction_by(rex.id, 0, 5)]) == "decision_is_only_corrected"
 
     seen = ann.client.get("/submissions/1")

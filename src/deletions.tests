@@ -3,9 +3,9 @@ import keys
 import sql
 import tasks
 import server/scenarios { Reply, TestClient, anonymous }
-import server/test_db
 import ./hours { Hours }
-import ./office { Person, add_person, add_program, admin, first_cycle, refused_by, with_server }
+import ./office { Person, add_person, add_program, admin, first_cycle, with_server }
+import ./plain_sql { all_rows, refused_by, store }
 
 with scenarios
 with Keys, keys.KeyChecks = office.test_keys()
@@ -23,14 +23,6 @@ fn Issued.paths(self) -> List<Text> {
 
 fn submit(holder: Person, under: Issued, code: Str, amount: Hours = 5) -> Reply {
   office.submit(holder, under.cycle, code, amount, completed_on: "2026-09-01")
-}
-
-fn all_rows() -> List<List<Text?>> {
-  test_db.rows("""
-    select account::text from account union all select program::text from program
-    union all select certificate::text from certificate union all select cycle::text from cycle
-    union all select submission::text from submission order by 1
-    """)
 }
 
 test "a deleted certificate is gone for everyone, and the right one can take its number" {
@@ -274,10 +266,10 @@ test "the database lets a certificate be deleted whole, but not in part" {
     expect refused_by(delete_all[..1]) == "decision_stays_with_its_cycle"
     expect refused_by(delete_all[..2]) == "certificate_has_an_open_cycle"
     for skipped in [1, 2] {
-      expect refused_by(delete_all[skipped..]) == office.foreign_key_violation
+      expect refused_by(delete_all[skipped..]) == plain_sql.foreign_key_violation
     }
 
-    expect refused_by(delete_all) is none
+    store(delete_all)
   })
 }
 

@@ -4,10 +4,10 @@ import keys
 import sql
 import tasks
 import server/scenarios { anonymous }
-import server/test_db
 import ./access { first_administrator_id }
 import ./hours { Hours }
-import ./office { add_person, add_program, admin, first_cycle, refused_by, with_server }
+import ./office { add_person, add_program, admin, first_cycle, with_server }
+import ./plain_sql { all_rows, refused_by, store }
 
 with scenarios
 with Keys, keys.KeyChecks = office.test_keys()
@@ -55,8 +55,6 @@ test "an extension moves the deadline but not the cycle's end, and its holder se
   })
 }
 
-fn all_cycles() -> List<List<Text?>> { test_db.rows("select cycle::text from cycle order by id") }
-
 test "only an administrator extends, to a later day within a year, and a refusal changes nothing" {
   with_server(() => {
     (gus, rex) = (add_person("gus"), add_person("rex", "reviewer"))
@@ -64,7 +62,7 @@ test "only an administrator extends, to a later day within a year, and a refusal
     (cycle, renewed) = (first_cycle(gus, program, "2025-02-01"), first_cycle(gus, program))
     _ = office.renew(gus.client, renewed)
 
-    before = all_cycles()
+    before = all_rows()
     for (client, status) in [(gus.client, 403), (rex.client, 403), (anonymous(), 401)] {
       expect office.extend(cycle, "2027-04-30", by: client).status() == status
     }
@@ -95,7 +93,7 @@ test "only an administrator extends, to a later day within a year, and a refusal
     }
 
     expect office.extend(99, "2027-04-30").status() == 404
-    expect all_cycles() == before
+    expect all_rows() == before
 
     expect office.extend(cycle, "2028-01-31").status() == 200
     expect office.extend(cycle, "2027-12-31").text_at("code") == "not_later"
@@ -110,12 +108,12 @@ test "a cycle takes 20 extensions, and shows the oldest first" {
       expect office.extend(cycle, "2028-01-{day.zero_pad(2)}").status() == 200
     }
 
-    before = all_cycles()
+    before = all_rows()
     expect office.extend(cycle, "2028-01-19").text_at("code") == "not_later"
     expect office.extend(cycle, "2028-12-31").text_at("code") == "too_long"
     reply = office.extend(cycle, "2028-01-21")
     expect reply.status() == 409 and reply.text_at("code") == "too_many_extensions"
-    expect all_cycles() == before
+    expect all_rows() == before
 
     seen = ann.client.get("/cycles/{cycle}")
     for day in 1..=20 {
@@ -302,8 +300,6 @@ test "an extension is saved once, whatever fails, and a late retry doesn't undo 
 
 // ## The database's own rules
 
-const check_violation: Str = "23514"
-
 // Returns an update of the first cycle that adds an extension, and also sets `more`.
 fn extension_by(account_id: Int, until: Str, extra_hours: Int = 0, more: Sql = "") -> Sql {
   """
@@ -319,7 +315,7 @@ test "the database moves a deadline only with an extension that says so, and kee
   with_server(() => {
     ann = add_person("ann")
     cycle = first_cycle(ann, add_program())
-    expect refused_by([extension_by(first_administrator_id, "2028-02-01", 3)]) is none
+    store([extension_by(first_administrator_id, "2028-02-01", 3)])
 
     changes: [Sql] = [
       "extended_until = '2028-03-01'",
@@ -347,7 +343,7 @@ test "the database moves a deadline only with an extension that says so, and kee
       expect refused_by(["{move}, extensions = {history}"]) == "extension_is_only_added"
     }
 
-    expect refused_by(["{move}, extensions = extensions || {next}::text::jsonb"]) is none
+    store(["{move}, extensions = extensions || {next}::text::jsonb"])
     expect refused_by([extension_by(first_administrator_id, "2028-02-29")])
       == "deadline_never_moves_earlier"
 
@@ -362,7 +358,7 @@ test "the database takes an extension only from an administrator, within limits,
     (ann, rex) = (add_person("ann"), add_person("rex", "reviewer"))
     cycle = first_cycle(ann, add_program(with_rules: office.rules(required: 0)))
     for other in [ann, rex] {
-      expect refused_by([extension_by(other.id, "2028-02-01")]) == office.foreign_key_violation
+      expect refused_by([extension_by(other.id, "2028-02-01")]) == plain_sql.foreign_key_violation
     }
 
     for write in [
@@ -372,7 +368,7 @@ test "the database takes an extension only from an administrator, within limits,
       extension_by(first_administrator_id, "2028-02-01", 101),
       extension_by(first_administrator_id, "2028-02-01", -1),
     ] {
-      expect refused_by([write]) == check_violation
+      expect refused_by([write]) == plain_sql.check_violation
     }
 
     expect refused_by([

@@ -3,6 +3,7 @@ import keys
 import server/scenarios
 import ./hours { Hours }
 import ./office { add_person, add_program, admin, first_cycle, with_server }
+import ./plain_sql { store }
 
 with scenarios
 with Keys, keys.KeyChecks = office.test_keys()
@@ -64,7 +65,7 @@ test "blank notes that are stored are still shown" {
   with_server(() => {
     (ann, rex) = (add_person("ann"), add_person("rex", "reviewer"))
     _ = office.submit(ann, first_cycle(ann, add_program()), "A")
-    expect office.refused_by([
+    store([
       """
         update submission
         set status = 'credited', credited_hours = 5, reviewer_id = {rex.id}, decided_at = now(), note = ' '
@@ -79,7 +80,7 @@ test "blank notes that are stored are still shown" {
           extensions = extensions || jsonb_build_object('until', '2028-01-31', 'extra_hours', 0,
             'administrator_id', 1, 'granted_at', now(), 'note', ' ')
         """,
-    ]) is none
+    ])
 
     corrected = office.correct(rex, 1, 3)
     expect corrected.text_at("note") == " " and corrected.text_at("corrections.0.note") == " "

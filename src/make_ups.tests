@@ -3,9 +3,8 @@ import keys
 import sql
 import tasks
 import server/scenarios
-import ./office {
-  Person, add_person, add_program, earn, extend, first_cycle, refused_by, submit, with_server,
-}
+import ./office { Person, add_person, add_program, earn, extend, first_cycle, submit, with_server }
+import ./plain_sql { refused_by, store }
 
 with scenarios
 with Keys, keys.KeyChecks = office.test_keys()
@@ -243,7 +242,7 @@ test "the database takes a make-up only up to the deadline, and marked as one fo
       expect refused_by([write]) == "submission_fits_its_deadline"
     }
 
-    expect refused_by([insertion("2027-02-15", true)]) is none
+    store([insertion("2027-02-15", true)])
     expect refused_by(["update submission set is_make_up = false"]) == "make_up_stays_as_sent"
   })
 }

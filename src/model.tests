@@ -6,6 +6,7 @@ import time { Date }
 import server/scenarios { Reply }
 import ./hours { Hours }
 import ./office { Person, add_person, admin, first_cycle, with_server }
+import ./plain_sql
 
 with scenarios
 with Keys, keys.KeyChecks = office.test_keys()
@@ -266,7 +267,7 @@ fn World.earn_earlier(edit self, to: Certificate, code: Int, length: Int) {
   cycle_id = @model.open[Int(to)].id
   typed = "C-{code}" + "™".repeat(@model.entries.size)
   @model.entries.push(Entry {
-    id: office.earn_with_older_key(@rex, cycle_id, typed, in_hours(length)),
+    id: plain_sql.earn_with_older_key(@rex, cycle_id, typed, in_hours(length)),
     holder: to.holder,
     cycle_id,
     code,

@@ -2,9 +2,7 @@
 // and clock. Each such test begins on 2027-03-01.
 import json
 import keys { FakeKeys }
-import sql
 import server/db { Schema }
-import server/row
 import server/scenarios { Reply, TestClient, as_user }
 import server/test_db
 import ./database
@@ -137,49 +135,4 @@ pub fn extend(
 
 pub fn delete_certificate(id: Int, by: TestClient = admin()) -> Reply {
   by.delete("/certificates/{id}")
-}
-
-// Stores a pending submission whose key an older version made, and returns its id.
-pub fn store_with_older_key(cycle_id: Int, code: Str, amount: Hours = 5) -> Int {
-  with db.Pool = db.new_pool(), db.Db = test_db.of_scene() {
-    row.required(db.execute_one<Int>("""
-      insert into submission (cycle_id, holder_id, provider, course_code, course_key, key_version,
-        category, hours, completed_on)
-      select id, holder_id, 'Acme', {code}, convert_to({code}, 'utf8'), 0, 'live', {amount}, starts_on
-      from cycle where id = {cycle_id} returning id
-      """))
-  }
-}
-
-// Stores a credit as an older version could have, whatever else is credited, and returns its id.
-pub fn earn_with_older_key(reviewer: Person, cycle_id: Int, code: Str, amount: Hours) -> Int {
-  id = store_with_older_key(cycle_id, code, amount)
-  expect refused_by([credit_by(reviewer.id, id)]) is none
-  id
-}
-
-pub fn credit_by(reviewer_id: Int, submission_id: Int = 1) -> Sql {
-  """
-    update submission
-    set status = 'credited', credited_hours = hours, reviewer_id = {reviewer_id}, decided_at = now()
-    where id = {submission_id}
-    """
-}
-
-pub const unique_violation: Str = "23505"
-pub const foreign_key_violation: Str = "23503"
-
-// Sends writes straight to the scene's database in one transaction, as another program could.
-// Returns the name of the rule that refused them, or else Postgres's error code, so that a test
-// can't pass by a mistake in its SQL. It's none if they were saved.
-pub fn refused_by(writes: [Sql]) -> Text? {
-  with db.Pool = db.new_pool(), db.Db = test_db.of_scene() {
-    db.transaction(tx => {
-      for write in writes { tx.execute(db.unchecked(write)) }
-    }) catch e {
-      return "{e}".strip_prefix("it broke the rule ") else e.code
-    }
-  }
-
-  none
 }

@@ -3,9 +3,8 @@ import sql
 import tasks
 import server/scenarios
 import ./hours { Hours }
-import ./office {
-  add_person, add_program, admin, earn, first_cycle, refused_by, rules, with_server,
-}
+import ./office { add_person, add_program, admin, earn, first_cycle, rules, with_server }
+import ./plain_sql { refused_by, store }
 
 with scenarios
 with Keys, keys.KeyChecks = office.test_keys()
@@ -80,7 +79,7 @@ test "a cycle doesn't renew on a course that's credited twice, until one credit 
   with_server(() => {
     (ann, rex) = (add_person("ann"), add_person("rex", "reviewer"))
     cycle = first_cycle(ann, add_program(), "2026-06-01")
-    ids = ["Part A", "Part 🅰"].map(code => office.earn_with_older_key(rex, cycle, code, 15))
+    ids = ["Part A", "Part 🅰"].map(code => plain_sql.earn_with_older_key(rex, cycle, code, 15))
     standing = ann.client.get("/cycles/{cycle}/standing")
     expect standing.json_at("counted") == "30.00" and standing.json_at("short_by") == "0.00"
     expect rex.client.get("/unrenewed?within_days=365").int_at("items.0.cycle_id") == cycle
@@ -101,7 +100,7 @@ test "a cycle doesn't renew on a course that's credited twice, until one credit 
 
 // Renews a cycle with no hours to spare as an older version did, and returns the next one's id.
 fn renew_without_comparing(cycle_id: Int) -> Int {
-  expect refused_by([
+  store([
     "update cycle set renewed_on = ends_on, carried_out = 0 where id = {cycle_id}",
     """
       insert into cycle (certificate_id, holder_id, number, starts_on, ends_on, required_hours,
@@ -110,7 +109,7 @@ fn renew_without_comparing(cycle_id: Int) -> Int {
         carryover_limit, category_caps, 0
       from cycle where id = {cycle_id}
       """,
-  ]) is none
+  ])
 
   certificate_id = admin().get("/cycles/{cycle_id}").int_at("certificate_id")
   admin().get("/certificates/{certificate_id}").int_at("cycle_id")
@@ -121,15 +120,15 @@ test "a repeat of an earlier cycle's credit stops a renewal, and a pair in earli
     (bo, cy, rex) = (add_person("bo"), add_person("cy"), add_person("rex", "reviewer"))
     program = add_program()
     bos_first = first_cycle(bo, program, "2025-06-01")
-    _ = office.earn_with_older_key(rex, bos_first, "Part A", 30)
+    _ = plain_sql.earn_with_older_key(rex, bos_first, "Part A", 30)
     bos_second = renew_without_comparing(bos_first)
-    repeat = office.earn_with_older_key(rex, bos_second, "Part 🅰", 5)
-    _ = office.earn_with_older_key(rex, bos_second, "B-1", 30)
+    repeat = plain_sql.earn_with_older_key(rex, bos_second, "Part 🅰", 5)
+    _ = plain_sql.earn_with_older_key(rex, bos_second, "B-1", 30)
 
     cys_first = first_cycle(cy, program, "2025-06-01")
-    for code in ["Part A", "Part 🅰"] { _ = office.earn_with_older_key(rex, cys_first, code, 15) }
+    for code in ["Part A", "Part 🅰"] { _ = plain_sql.earn_with_older_key(rex, cys_first, code, 15) }
     cys_second = renew_without_comparing(cys_first)
-    _ = office.earn_with_older_key(rex, cys_second, "B-1", 30)
+    _ = plain_sql.earn_with_older_key(rex, cys_second, "B-1", 30)
 
     expect office.renew(bo.client, bos_second).text_at("code") == "duplicate_course"
     _ = office.correct(rex, repeat, 0)
@@ -149,7 +148,7 @@ test "a repeat with 20 corrections can't be canceled, though that keeps its cycl
     _ = office.credit(rex, original)
     second = office.renew(ed.client, first).int_at("next.id")
     earn(ed, rex, second, "B-1", 30, completed_on: "2026-06-01")
-    repeat = office.earn_with_older_key(rex, second, "Part 🅰", 5)
+    repeat = plain_sql.earn_with_older_key(rex, second, "Part 🅰", 5)
     for n in 1..=20 {
       expect office.correct(rex, repeat, Hours.units(500 - n)).status() == 200
     }
@@ -249,7 +248,7 @@ test "the database refuses a renewal or carried hours that weren't earned" {
     earn(ann, rex, cycle, "B", 25)
     expect refused_by([close_first(4), open_next(4)]) == "renewal_is_fully_earned"
     expect refused_by([close_first(3), open_next(4)]) == "carried_from_the_last_cycle"
-    expect refused_by([close_first(3), open_next(3)]) is none
+    store([close_first(3), open_next(3)])
 
     // This breaks two rules. The older is named, unless the submission is gone by the commit.
     late: Sql = """
@@ -273,7 +272,7 @@ test "the database refuses a renewal or a carryover that leaves out the extra ho
     expect refused_by([close_first(3), open_next(3)]) == "renewal_is_fully_earned"
     expect refused_by([close_first(1), open_next(1, starts_on: "2028-02-01")])
       == "cycle_follows_the_last"
-    expect refused_by([close_first(1), open_next(1)]) is none
+    store([close_first(1), open_next(1)])
   })
 }
 
@@ -285,7 +284,7 @@ test "the database lets make-up hours meet a requirement, but not carry over" {
     _ = office.extend(cycle, "2027-01-31")
     earn(ann, rex, cycle, "B", 5, "self_study", completed_on: "2027-01-01")
     expect refused_by([close_first(3), open_next(3, "2027-01-01")]) == "renewal_is_fully_earned"
-    expect refused_by([close_first(0), open_next(0, "2027-01-01")]) is none
+    store([close_first(0), open_next(0, "2027-01-01")])
   })
 }
 
@@ -298,14 +297,14 @@ test "the database refuses a renewal that's early, strands a submission or leave
     _ = ann.client.delete("/submissions/{pending}")
 
     expect refused_by([close_first(0)]) == "certificate_has_an_open_cycle"
-    expect refused_by([open_next(0)]) == office.unique_violation
+    expect refused_by([open_next(0)]) == plain_sql.unique_violation
     expect refused_by([close_first(0, on: "2026-12-31"), open_next(0)]) == "renewed_once_begun"
     expect refused_by([close_first(0), open_next(0, starts_on: "2027-12-31")])
       == "cycle_follows_the_last"
     expect refused_by([close_first(0), open_next(0, starts_on: "2028-01-02")])
       == "cycle_follows_the_last"
     expect refused_by([close_first(0), open_next(0, number: 3)]) == "carried_from_the_last_cycle"
-    expect refused_by([close_first(0, on: "2027-01-01"), open_next(0)]) is none
+    store([close_first(0, on: "2027-01-01"), open_next(0)])
   })
 }
 
@@ -329,8 +328,8 @@ test "the database keeps every cycle, with its dates, and a renewed one as it wa
     for (write, rule) in cases { expect refused_by([write]) == rule }
     expect refused_by(["delete from cycle where id = 2", open_next(0)])
       == "cycle_stays_with_its_certificate"
-    expect refused_by(["update cycle set carryover_limit = 5 where id = 2"]) is none
+    store(["update cycle set carryover_limit = 5 where id = 2"])
     expect refused_by(["update cycle set renewed_on = null, carried_out = null"])
-      == office.unique_violation
+      == plain_sql.unique_violation
   })
 }

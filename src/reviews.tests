@@ -2,9 +2,9 @@ import keys
 import sql
 import tasks
 import server/scenarios { anonymous }
-import server/test_db
 import ./access
-import ./office { add_person, add_program, admin, credit_by, first_cycle, refused_by, with_server }
+import ./office { add_person, add_program, admin, first_cycle, with_server }
+import ./plain_sql { all_rows, credit_by, refused_by, store }
 
 with scenarios
 with Keys, keys.KeyChecks = office.test_keys()
@@ -35,15 +35,6 @@ test "only a reviewer decides" {
   })
 }
 
-// Returns the rows of all our tables, apart from one submission's.
-fn all_rows_but(submission_id: Int) -> List<List<Text?>> {
-  test_db.rows("""
-    select account::text from account union all select program::text from program
-    union all select certificate::text from certificate union all select cycle::text from cycle
-    union all select submission::text from submission where id <> {submission_id} order by 1
-    """)
-}
-
 // The access test can't try this, since a decision only works once.
 test "a decision changes its own submission alone, and one that's refused changes nothing" {
   decision = each(Status.credited, Status.rejected)
@@ -58,7 +49,7 @@ test "a decision changes its own submission alone, and one that's refused change
     _ = admin().delete("/accounts/{former.id}/token")
 
     path = "/submissions/{id}/{if decision == :credited { "credit" } else { "reject" }}"
-    (others, pending) = (all_rows_but(id), ann.client.get("/submissions/{id}").body)
+    (others, pending) = (all_rows(except_submission: id), ann.client.get("/submissions/{id}").body)
     for (client, status) in [
       (ann.client, 403),
       (bo.client, 403),
@@ -67,11 +58,12 @@ test "a decision changes its own submission alone, and one that's refused change
       (anonymous(), 401),
     ] {
       expect client.post(path, `{"note":"Seen."}`).status() == status
-      expect all_rows_but(id) == others and ann.client.get("/submissions/{id}").body == pending
+      expect all_rows(except_submission: id) == others
+        and ann.client.get("/submissions/{id}").body == pending
     }
 
     expect rex.client.post(path, `{"note":"Seen."}`).text_at("status") == decision.name
-    expect all_rows_but(id) == others
+    expect all_rows(except_submission: id) == others
   })
 }
 
@@ -124,7 +116,7 @@ test "of two spellings that an older key let in, one is credited, even in a race
     program = add_program()
     office.earn(bo, rex, first_cycle(bo, program), "ETH-101", 5)
     cycle = first_cycle(ann, program)
-    ids = ["ETH-101", "eth 101"].map(code => office.store_with_older_key(cycle, code))
+    ids = ["ETH-101", "eth 101"].map(code => plain_sql.store_with_older_key(cycle, code))
 
     replies = simulate(only: [], () => tasks.map_index(2, i => office.credit(rex, ids[i])))
     expect replies.map(reply => reply.status()).sorted() == [200, 409]
@@ -146,8 +138,8 @@ test "the database refuses to take a credit back, or to hold a course twice" {
     expect refused_by(["delete from submission where id = 1"]) == "decision_stays_with_its_cycle"
     expect refused_by([
       "update submission set course_key = (select course_key from submission where id = 1) where id = 2",
-    ]) == office.unique_violation
-    expect refused_by([credit_by(rex.id, submission_id: 2)]) is none
+    ]) == plain_sql.unique_violation
+    store([credit_by(rex.id, submission_id: 2)])
   })
 }
 
@@ -172,7 +164,7 @@ test "the database takes a credit only as a reviewer's decision on a pending sub
 
     expect refused_by(["update account set role = 'reviewer' where id = {bo.id}", credit_by(bo.id)])
       == "role_is_final"
-    expect refused_by([credit_by(rex.id)]) is none
+    store([credit_by(rex.id)])
   })
 }
 

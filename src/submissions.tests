@@ -2,6 +2,7 @@ import keys
 import tasks
 import server/scenarios
 import ./office { Person, add_person, add_program, admin, first_cycle, with_server }
+import ./plain_sql { credit_by, store }
 
 with scenarios
 with Keys, keys.KeyChecks = office.test_keys()
@@ -64,7 +65,7 @@ test "a course that's stored under an older key is still its holder's, until it'
     (ann, bo, rex) = (add_person("ann"), add_person("bo"), add_person("rex", "reviewer"))
     program = add_program()
     cycle = first_cycle(ann, program)
-    stored = office.store_with_older_key(cycle, "ETH-101")
+    stored = plain_sql.store_with_older_key(cycle, "ETH-101")
     expect office.submit(ann, cycle, "eth 101").text_at("code") == "duplicate_course"
     expect office.submit(ann, cycle, "ETH-102").status() == 201
     expect office.submit(bo, first_cycle(bo, program), "ETH-101").status() == 201
@@ -110,13 +111,13 @@ test "a stored course is a repeat of what it spells today, and not of what its k
   with_server(() => {
     ann = add_person("ann")
     cycle = first_cycle(ann, add_program())
-    expect office.refused_by([
+    store([
       """
         insert into submission (cycle_id, holder_id, provider, course_code, course_key, key_version,
           category, hours, completed_on)
         values ({cycle}, {ann.id}, 'Acme', 'Part 🅰', sha256('acme part'), 3, 'live', 5, '2027-02-01')
         """,
-    ]) is none
+    ])
 
     expect office.submit(ann, cycle, "Part A").text_at("code") == "duplicate_course"
     for code in ["Part 🅱", "Part"] { expect office.submit(ann, cycle, code).status() == 201 }
@@ -128,14 +129,14 @@ fn longest_code(number: Int) -> Text { "\u{fdfa}".repeat(200 - "{number}".size) 
 
 // Stores pending submissions of the longest codes, numbered from 1, under an older key.
 fn fill_with_older_keys(cycle_id: Int, count: Int) {
-  expect office.refused_by([
+  store([
     """
       insert into submission (cycle_id, holder_id, provider, course_code, course_key, key_version,
         category, hours, completed_on)
       select id, holder_id, 'Acme', lpad(n::text, 200, '\u{fdfa}'), int8send(n), 0, 'live', 5, starts_on
       from cycle, generate_series(1, {count}::int8) as n where id = {cycle_id} order by n
       """,
-  ]) is none
+  ])
 }
 
 test "a full cycle of older keys with the longest names doesn't stop the holder's next course" {
@@ -152,10 +153,10 @@ test "a full cycle of older keys with the longest names renews, unless its last 
     (ann, rex, program) = (add_person("ann"), add_person("rex", "reviewer"), add_program())
     (full, other) = (first_cycle(ann, program, "2026-01-01"), first_cycle(ann, program))
     fill_with_older_keys(full, max_per_cycle)
-    credits = List.filled_by(max_per_cycle, index => office.credit_by(rex.id, index + 1))
-    expect office.refused_by(credits) is none
+    credits = List.filled_by(max_per_cycle, index => credit_by(rex.id, index + 1))
+    store(credits)
 
-    repeat = office.earn_with_older_key(rex, other, longest_code(max_per_cycle), 30)
+    repeat = plain_sql.earn_with_older_key(rex, other, longest_code(max_per_cycle), 30)
     for cycle in [full, other] {
       expect office.renew(ann.client, cycle).text_at("code") == "duplicate_course"
     }
