@@ -3,7 +3,7 @@ import tasks
 import server/scenarios
 import ./characters { chars_that_are }
 import ./office { add_person, add_program, admin, rules, with_server }
-import ./plain_sql { refused_by, store }
+import ./plain_sql { insert_certificate, refused_by, store }
 
 with scenarios
 with Keys, keys.KeyChecks = office.test_keys()
@@ -158,21 +158,10 @@ test "when spellings of one number are issued at once, one is accepted" {
   })
 }
 
-fn issue_by_sql(holder_id: Int) -> List<Sql> {
-  [
-    "insert into certificate (id, number, holder_id, program_id) values (1, 'N-1', {holder_id}, 1)",
-    """
-      insert into cycle (certificate_id, holder_id, number, starts_on, ends_on, required_hours,
-        carryover_limit, category_caps, carried_in)
-      values (1, {holder_id}, 1, '2027-01-01', '2027-12-31', 30, 10, '\{}', 0)
-      """,
-  ]
-}
-
 test "the database lets only a professional hold a certificate" {
   with_server(() => {
     (ann, rex, _) = (add_person("ann"), add_person("rex", "reviewer"), add_program())
-    expect refused_by(issue_by_sql(rex.id)) == "held_by_a_professional"
-    store(issue_by_sql(ann.id))
+    expect refused_by([insert_certificate("N-1", rex.id)]) == "held_by_a_professional"
+    store([insert_certificate("N-1", ann.id)])
   })
 }

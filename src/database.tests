@@ -5,6 +5,7 @@ import server/scenarios
 import server/test_db
 import ./main
 import ./office
+import ./plain_sql { credit_by, insert_certificate }
 
 with scenarios
 with Keys, keys.KeyChecks = office.test_keys()
@@ -59,24 +60,28 @@ test "database.stet shows just the rules that are in force" {
 
 // ## Upgrades
 
-// The first release made these keys. It credited Ann's course twice, and has it pending again.
-const first_release_rows: Sql = """
-  insert into account (name, role) values ('ann', 'professional'), ('rex', 'reviewer');
+const nursing: Sql = """
   insert into program (name, cycle_months, required_hours, carryover_limit, category_caps)
-  values ('Nursing', 12, 8, 10, '\{"live": null}');
-  insert into certificate (number, holder_id, program_id) values ('N-1', 2, 1);
-  insert into cycle (certificate_id, holder_id, number, starts_on, ends_on, required_hours,
-    carryover_limit, category_caps, carried_in)
-  values (1, 2, 1, '2027-01-01', '2027-12-31', 8, 10, '\{"live": null}', 0);
-  insert into submission (cycle_id, holder_id, provider, course_code, course_key, category, hours, completed_on)
-  select 1, 2, 'Acme', code, sha256(convert_to('acme ' || code, 'utf8')), 'live', 5, '2027-02-01'
-  from (values ('mary''s'), ('mary\u{2019}s'), ('mary\u{2018}s')) as typed (code);
-  update submission set status = 'credited', credited_hours = 5, reviewer_id = 3, decided_at = now()
-  where id <= 2
+  values ('Nursing', 12, 8, 10, '\{"live": null}')
   """
 
+// Runs a scene on a database that the first release wrote. It credited Ann's course twice, and has
+// it pending again.
+fn with_doubled_course(scene: fn()) {
+  stored: [Sql] = [
+    "insert into account (name, role) values ('ann', 'professional'), ('rex', 'reviewer')",
+    nursing,
+    insert_certificate("N-1", 2, required: 8),
+    plain_sql.insert_submissions(1, ["mary's", "mary\u{2019}s", "mary\u{2018}s"]),
+    credit_by(3, submission_id: 1),
+    credit_by(3, submission_id: 2),
+  ]
+
+  test_db.run(main.main, migrations.first_release, inserts: stored, scene)
+}
+
 test "an upgrade keeps the credits that were given, and gives no more for the same course" {
-  test_db.run(main.main, migrations.first_release, inserts: [first_release_rows], () => {
+  with_doubled_course(() => {
     (ann, rex) = (office.sign_in("ann", 2), office.sign_in("rex", 3))
     expect office.submit(ann, 1, "Marys").text_at("code") == "duplicate_course"
     expect office.credit(rex, 3).text_at("code") == "duplicate_course"
@@ -92,7 +97,7 @@ test "an upgrade keeps the credits that were given, and gives no more for the sa
 }
 
 test "a course that was credited twice is only corrected down, until one credit is canceled" {
-  test_db.run(main.main, migrations.first_release, inserts: [first_release_rows], () => {
+  with_doubled_course(() => {
     rex = office.sign_in("rex", 3)
     for id in [1, 2] {
       expect office.correct(rex, id, 1).status() == 200
@@ -106,7 +111,7 @@ test "a course that was credited twice is only corrected down, until one credit 
 }
 
 test "an upgrade gives a stored cycle no extensions or make-ups, and keeps its deadline" {
-  test_db.run(main.main, migrations.first_release, inserts: [first_release_rows], () => {
+  with_doubled_course(() => {
     ann = office.sign_in("ann", 2).client
     stored = ann.get("/cycles/1")
     expect stored.text_at("deadline") == "2027-12-31" and stored.json_at("extensions") == "[]"
@@ -115,24 +120,27 @@ test "an upgrade gives a stored cycle no extensions or make-ups, and keeps its d
   })
 }
 
-// Until that release, a number could be issued in several spellings.
-const before_corrections_release = migrations.first_release + migrations.stricter_release
+// Runs a scene on a database from before the release of corrections. Ann and Bo were issued three
+// spellings of one number, and Ann has another number too.
+fn with_twin_numbers(scene: fn()) {
+  var stored: List<Sql> = [
+    "insert into account (name, role) values ('ann', 'professional'), ('bo', 'professional')",
+    nursing,
+  ]
+  for (number, holder_id) in [("rn-1", 2), ("RN-1", 3), (" RN-1", 3), ("RN-2", 2)] {
+    stored.push(insert_certificate(number, holder_id, required: 0))
+  }
 
-// Ann and Bo were issued three spellings of one number, and Ann has another number too.
-const twin_numbers: Sql = """
-  insert into account (name, role) values ('ann', 'professional'), ('bo', 'professional');
-  insert into program (name, cycle_months, required_hours, carryover_limit, category_caps)
-  values ('Nursing', 12, 0, 10, '\{"live": null}');
-  with issued as (
-    insert into certificate (number, holder_id, program_id)
-    values ('rn-1', 2, 1), ('RN-1', 3, 1), (' RN-1', 3, 1), ('RN-2', 2, 1) returning *)
-  insert into cycle (certificate_id, holder_id, number, starts_on, ends_on, required_hours,
-    carryover_limit, category_caps, carried_in)
-  select id, holder_id, 1, '2027-01-01', '2027-12-31', 0, 10, '\{"live": null}', 0 from issued
-  """
+  test_db.run(
+    main.main,
+    migrations.first_release + migrations.stricter_release,
+    inserts: stored,
+    scene,
+  )
+}
 
 test "an upgrade keeps the spellings of a number that were issued, and issues no more" {
-  test_db.run(main.main, before_corrections_release, inserts: [twin_numbers], () => {
+  with_twin_numbers(() => {
     (admin, bo) = (office.admin(), office.sign_in("bo", 3))
     for index, number in ["rn-1", "RN-1", " RN-1", "RN-2"] {
       stored = admin.get("/certificates/{index + 1}")
@@ -148,7 +156,7 @@ test "an upgrade keeps the spellings of a number that were issued, and issues no
 
 test "a number stays taken until the last of its spellings is deleted" {
   order = each([1, 2, 3], [1, 3, 2], [2, 1, 3], [3, 2, 1])
-  test_db.run(main.main, before_corrections_release, inserts: [twin_numbers], () => {
+  with_twin_numbers(() => {
     bo = office.sign_in("bo", 3)
     expect office.delete_certificate(4).status() == 204  // This has the other number.
     shown = order.map(id => office.admin().get("/certificates/{id}").body)
@@ -164,7 +172,7 @@ test "a number stays taken until the last of its spellings is deleted" {
 }
 
 test "a number stays taken while two of its three spellings are deleted at once" {
-  test_db.run(main.main, before_corrections_release, inserts: [twin_numbers], () => {
+  with_twin_numbers(() => {
     bo = office.sign_in("bo", 3)
     statuses = simulate(only: [], () => tasks.map_index(3, i => match i {
       0 => office.issue(bo, 1, "Rn-1").status()

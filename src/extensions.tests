@@ -7,7 +7,7 @@ import server/scenarios { anonymous }
 import ./access { first_administrator_id }
 import ./hours { Hours }
 import ./office { add_person, add_program, admin, first_cycle, with_server }
-import ./plain_sql { all_rows, refused_by, store }
+import ./plain_sql { all_rows, insert_certificate, refused_by, store }
 
 with scenarios
 with Keys, keys.KeyChecks = office.test_keys()
@@ -371,14 +371,9 @@ test "the database takes an extension only from an administrator, within limits,
       expect refused_by([write]) == plain_sql.check_violation
     }
 
-    expect refused_by([
-      "insert into certificate (number, holder_id, program_id) values ('N-2', 2, 1)",
-      """
-        insert into cycle (certificate_id, holder_id, number, starts_on, ends_on, required_hours,
-          carryover_limit, category_caps, carried_in, extended_until, extender_id)
-        values (2, 2, 1, '2027-01-01', '2027-12-31', 30, 10, '\{}', 0, '2028-02-01', 1)
-        """,
-    ]) == "cycle_begins_unextended"
+    extended: [(Sql, Sql)] = [("extended_until", "'2028-02-01'"), ("extender_id", "1")]
+    expect refused_by([insert_certificate("N-2", ann.id, also: extended)])
+      == "cycle_begins_unextended"
 
     _ = office.renew(admin(), cycle)
     expect refused_by([extension_by(first_administrator_id, "2028-02-01")]) == "renewal_is_final"

@@ -220,11 +220,9 @@ test "when two make-ups that would each fill a category are credited at once, on
 }
 
 fn insertion(completed_on: Str, is_make_up: Bool) -> Sql {
-  """
-    insert into submission (cycle_id, holder_id, provider, course_code, course_key, category, hours,
-      completed_on, is_make_up)
-    values (1, 2, 'Acme', 'A', 'a', 'live', 1, {completed_on}::date, {is_make_up})
-    """
+  plain_sql.insert_submissions(1, ["A"], completed_on: completed_on, also: [
+    ("is_make_up", "{is_make_up}"),
+  ])
 }
 
 test "the database takes a make-up only up to the deadline, and marked as one for good" {

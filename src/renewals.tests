@@ -4,7 +4,7 @@ import tasks
 import server/scenarios
 import ./hours { Hours }
 import ./office { add_person, add_program, admin, earn, first_cycle, rules, with_server }
-import ./plain_sql { refused_by, store }
+import ./plain_sql { insert_next_cycle, refused_by, store }
 
 with scenarios
 with Keys, keys.KeyChecks = office.test_keys()
@@ -98,20 +98,15 @@ test "a cycle doesn't renew on a course that's credited twice, until one credit 
   })
 }
 
-// Renews a cycle with no hours to spare as an older version did, and returns the next one's id.
+// Renews a first cycle that ends on 2026-05-31 as an older version did, with no hours to spare, and
+// returns the next one's id.
 fn renew_without_comparing(cycle_id: Int) -> Int {
+  certificate_id = admin().get("/cycles/{cycle_id}").int_at("certificate_id")
   store([
     "update cycle set renewed_on = ends_on, carried_out = 0 where id = {cycle_id}",
-    """
-      insert into cycle (certificate_id, holder_id, number, starts_on, ends_on, required_hours,
-        carryover_limit, category_caps, carried_in)
-      select certificate_id, holder_id, number + 1, ends_on + 1, ends_on + 365, required_hours,
-        carryover_limit, category_caps, 0
-      from cycle where id = {cycle_id}
-      """,
+    insert_next_cycle(0, "2026-06-01", certificate_id: certificate_id),
   ])
 
-  certificate_id = admin().get("/cycles/{cycle_id}").int_at("certificate_id")
   admin().get("/certificates/{certificate_id}").int_at("cycle_id")
 }
 
@@ -225,17 +220,9 @@ test "a renewal is saved whole or not at all, whatever fails" {
   })
 }
 
-// These are about the scene's first certificate, whose first cycle is the year 2027.
+// This is about the scene's first cycle.
 fn close_first(carried_out: Int, on: Str = "2027-03-01") -> Sql {
   "update cycle set renewed_on = {on}::date, carried_out = {carried_out} where id = 1"
-}
-
-fn open_next(carried_in: Int, starts_on: Str = "2028-01-01", number: Int = 2) -> Sql {
-  """
-    insert into cycle (certificate_id, holder_id, number, starts_on, ends_on, required_hours,
-      carryover_limit, category_caps, carried_in)
-    values (1, 2, {number}, {starts_on}::date, '2028-12-31', 30, 10, '\{}', {carried_in})
-    """
 }
 
 test "the database refuses a renewal or carried hours that weren't earned" {
@@ -243,18 +230,15 @@ test "the database refuses a renewal or carried hours that weren't earned" {
     (ann, rex) = (add_person("ann"), add_person("rex", "reviewer"))
     cycle = first_cycle(ann, add_program())
     earn(ann, rex, cycle, "A", 50, "self_study")
-    expect refused_by([close_first(0), open_next(0)]) == "renewal_is_fully_earned"
+    expect refused_by([close_first(0), insert_next_cycle(0)]) == "renewal_is_fully_earned"
     expect refused_by(["update cycle set carried_in = 30"]) == "renewal_is_final"
     earn(ann, rex, cycle, "B", 25)
-    expect refused_by([close_first(4), open_next(4)]) == "renewal_is_fully_earned"
-    expect refused_by([close_first(3), open_next(4)]) == "carried_from_the_last_cycle"
-    store([close_first(3), open_next(3)])
+    expect refused_by([close_first(4), insert_next_cycle(4)]) == "renewal_is_fully_earned"
+    expect refused_by([close_first(3), insert_next_cycle(4)]) == "carried_from_the_last_cycle"
+    store([close_first(3), insert_next_cycle(3)])
 
     // This breaks two rules. The older is named, unless the submission is gone by the commit.
-    late: Sql = """
-      insert into submission (cycle_id, holder_id, provider, course_code, course_key, category, hours, completed_on)
-      values (1, 2, 'Acme', 'C', 'c', 'live', 1, '2027-02-01')
-      """
+    late = plain_sql.insert_submissions(cycle, ["C"])
     expect refused_by([late]) == "renewed_with_none_pending"
     expect refused_by([late, "delete from submission where status = 'pending'"])
       == "submission_fits_its_deadline"
@@ -267,12 +251,12 @@ test "the database refuses a renewal or a carryover that leaves out the extra ho
     cycle = first_cycle(ann, add_program())
     earn(ann, rex, cycle, "A", 33)
     _ = office.extend(cycle, "2028-01-31", 3.01)
-    expect refused_by([close_first(0), open_next(0)]) == "renewal_is_fully_earned"
+    expect refused_by([close_first(0), insert_next_cycle(0)]) == "renewal_is_fully_earned"
     _ = office.extend(cycle, "2028-01-31", 2)
-    expect refused_by([close_first(3), open_next(3)]) == "renewal_is_fully_earned"
-    expect refused_by([close_first(1), open_next(1, starts_on: "2028-02-01")])
+    expect refused_by([close_first(3), insert_next_cycle(3)]) == "renewal_is_fully_earned"
+    expect refused_by([close_first(1), insert_next_cycle(1, starts_on: "2028-02-01")])
       == "cycle_follows_the_last"
-    store([close_first(1), open_next(1)])
+    store([close_first(1), insert_next_cycle(1)])
   })
 }
 
@@ -283,8 +267,9 @@ test "the database lets make-up hours meet a requirement, but not carry over" {
     earn(ann, rex, cycle, "A", 28, completed_on: "2026-12-31")
     _ = office.extend(cycle, "2027-01-31")
     earn(ann, rex, cycle, "B", 5, "self_study", completed_on: "2027-01-01")
-    expect refused_by([close_first(3), open_next(3, "2027-01-01")]) == "renewal_is_fully_earned"
-    store([close_first(0), open_next(0, "2027-01-01")])
+    expect refused_by([close_first(3), insert_next_cycle(3, "2027-01-01")])
+      == "renewal_is_fully_earned"
+    store([close_first(0), insert_next_cycle(0, "2027-01-01")])
   })
 }
 
@@ -293,18 +278,20 @@ test "the database refuses a renewal that's early, strands a submission or leave
     ann = add_person("ann")
     cycle = first_cycle(ann, add_program(with_rules: rules(required: 0)))
     pending = office.submit(ann, cycle, "A").int_at("id")
-    expect refused_by([close_first(0), open_next(0)]) == "renewed_with_none_pending"
+    expect refused_by([close_first(0), insert_next_cycle(0)]) == "renewed_with_none_pending"
     _ = ann.client.delete("/submissions/{pending}")
 
     expect refused_by([close_first(0)]) == "certificate_has_an_open_cycle"
-    expect refused_by([open_next(0)]) == plain_sql.unique_violation
-    expect refused_by([close_first(0, on: "2026-12-31"), open_next(0)]) == "renewed_once_begun"
-    expect refused_by([close_first(0), open_next(0, starts_on: "2027-12-31")])
+    expect refused_by([insert_next_cycle(0)]) == plain_sql.unique_violation
+    expect refused_by([close_first(0, on: "2026-12-31"), insert_next_cycle(0)])
+      == "renewed_once_begun"
+    expect refused_by([close_first(0), insert_next_cycle(0, starts_on: "2027-12-31")])
       == "cycle_follows_the_last"
-    expect refused_by([close_first(0), open_next(0, starts_on: "2028-01-02")])
+    expect refused_by([close_first(0), insert_next_cycle(0, starts_on: "2028-01-02")])
       == "cycle_follows_the_last"
-    expect refused_by([close_first(0), open_next(0, number: 3)]) == "carried_from_the_last_cycle"
-    store([close_first(0, on: "2027-01-01"), open_next(0)])
+    expect refused_by([close_first(0), insert_next_cycle(0, number: 3)])
+      == "carried_from_the_last_cycle"
+    store([close_first(0, on: "2027-01-01"), insert_next_cycle(0)])
   })
 }
 
@@ -326,7 +313,7 @@ test "the database keeps every cycle, with its dates, and a renewed one as it wa
     ]
 
     for (write, rule) in cases { expect refused_by([write]) == rule }
-    expect refused_by(["delete from cycle where id = 2", open_next(0)])
+    expect refused_by(["delete from cycle where id = 2", insert_next_cycle(0)])
       == "cycle_stays_with_its_certificate"
     store(["update cycle set carryover_limit = 5 where id = 2"])
     expect refused_by(["update cycle set renewed_on = null, carried_out = null"])

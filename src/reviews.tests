@@ -149,13 +149,13 @@ test "the database takes a credit only as a reviewer's decision on a pending sub
     _ = office.submit(ann, first_cycle(ann, add_program()), "A")
 
     for reviewer in [ann, rex] {
-      expect refused_by([
-        """
-          insert into submission (cycle_id, holder_id, provider, course_code, course_key, category,
-            hours, completed_on, status, credited_hours, reviewer_id, decided_at)
-          values (1, {ann.id}, 'Acme', 'B', 'b', 'live', 5, '2027-02-01', 'credited', 5, {reviewer.id}, now())
-          """,
-      ]) == "submission_begins_pending"
+      decided = plain_sql.insert_submissions(1, ["B"], also: [
+        ("status", "'credited'"),
+        ("credited_hours", "5"),
+        ("reviewer_id", "{reviewer.id}"),
+        ("decided_at", "now()"),
+      ])
+      expect refused_by([decided]) == "submission_begins_pending"
     }
 
     for id in [ann.id, bo.id, access.first_administrator_id] {

@@ -2,7 +2,7 @@ import keys
 import tasks
 import server/scenarios
 import ./office { Person, add_person, add_program, admin, first_cycle, with_server }
-import ./plain_sql { credit_by, store }
+import ./plain_sql { credit_by, insert_submissions, store }
 
 with scenarios
 with Keys, keys.KeyChecks = office.test_keys()
@@ -112,11 +112,9 @@ test "a stored course is a repeat of what it spells today, and not of what its k
     ann = add_person("ann")
     cycle = first_cycle(ann, add_program())
     store([
-      """
-        insert into submission (cycle_id, holder_id, provider, course_code, course_key, key_version,
-          category, hours, completed_on)
-        values ({cycle}, {ann.id}, 'Acme', 'Part 🅰', sha256('acme part'), 3, 'live', 5, '2027-02-01')
-        """,
+      insert_submissions(cycle, ["Part 🅰"], key: "sha256('acme part')", also: [
+        ("key_version", "3"),
+      ]),
     ])
 
     expect office.submit(ann, cycle, "Part A").text_at("code") == "duplicate_course"
@@ -129,14 +127,8 @@ fn longest_code(number: Int) -> Text { "\u{fdfa}".repeat(200 - "{number}".size) 
 
 // Stores pending submissions of the longest codes, numbered from 1, under an older key.
 fn fill_with_older_keys(cycle_id: Int, count: Int) {
-  store([
-    """
-      insert into submission (cycle_id, holder_id, provider, course_code, course_key, key_version,
-        category, hours, completed_on)
-      select id, holder_id, 'Acme', lpad(n::text, 200, '\u{fdfa}'), int8send(n), 0, 'live', 5, starts_on
-      from cycle, generate_series(1, {count}::int8) as n where id = {cycle_id} order by n
-      """,
-  ])
+  codes = List.filled_by(count, index => longest_code(index + 1))
+  store([insert_submissions(cycle_id, codes, key: "int8send(place)")])
 }
 
 test "a full cycle of older keys with the longest names doesn't stop the holder's next course" {
