@@ -6,24 +6,11 @@ import tasks
 import server/scenarios { anonymous }
 import ./access
 import ./hours { Hours }
-import ./office { Person, add_person, add_program, admin, correct, first_cycle, with_server }
+import ./office { Person, add_person, add_program, admin, correct, earn, first_cycle, with_server }
 import ./plain_sql { all_rows, refused_by, store }
 
 with scenarios
 with Keys, keys.KeyChecks = office.test_keys()
-
-// Submits a course, has it credited in full, and returns its id.
-fn credited(
-  holder: Person,
-  reviewer: Person,
-  cycle_id: Int,
-  code: Str,
-  amount: Hours,
-  category: Str = "live",
-) -> Int {
-  office.credit(reviewer, office.submit(holder, cycle_id, code, amount, category).int_at("id"))
-    .int_at("id")
-}
 
 test "a credit that's corrected down no longer earns a renewal, and its holder sees why" {
   with_server(() => {
@@ -60,7 +47,7 @@ test "a credit can be corrected up to what was submitted, and caps still apply" 
   with_server(() => {
     (di, rex) = (add_person("di"), add_person("rex", "reviewer"))
     cycle = first_cycle(di, add_program(months: 24))
-    self_study = credited(di, rex, cycle, "A", 12, "self_study")
+    self_study = earn(di, rex, cycle, "A", 12, "self_study")
     live = office.submit(di, cycle, "B", 20).int_at("id")
     _ = office.credit(rex, live, `{"hours":2}`)
     path = "/cycles/{cycle}/standing"
@@ -82,7 +69,7 @@ test "a correction to 0 cancels the credit, and the course may be submitted agai
   with_server(() => {
     (ed, rex) = (add_person("ed"), add_person("rex", "reviewer"))
     cycle = first_cycle(ed, add_program(months: 24))
-    id = credited(ed, rex, cycle, "WEB-1", 5)
+    id = earn(ed, rex, cycle, "WEB-1", 5)
 
     canceled = correct(rex, id, 0)
     expect canceled.text_at("status") == "rejected" and canceled.json_at("credited_hours") == "null"
@@ -92,7 +79,7 @@ test "a correction to 0 cancels the credit, and the course may be submitted agai
     expect correct(rex, id, 5).text_at("code") == "not_credited"
     expect ed.client.delete("/submissions/{id}").text_at("code") == "already_decided"
 
-    office.earn(ed, rex, cycle, "WEB-1", 5, "self_study")
+    earn(ed, rex, cycle, "WEB-1", 5, "self_study")
     expect ed.client.get("/cycles/{cycle}/standing").json_at("counted") == "5.00"
     expect office.submit(ed, cycle, "WEB-1").text_at("code") == "duplicate_course"
   })
@@ -102,8 +89,7 @@ test "a credit can be corrected past its deadline, but not once it's renewed" {
   with_server(() => {
     (ann, rex) = (add_person("ann"), add_person("rex", "reviewer"))
     cycle = first_cycle(ann, add_program(months: 24), "2023-03-10")
-    id = office.submit(ann, cycle, "A", 40, completed_on: "2024-01-01").int_at("id")
-    _ = office.credit(rex, id)
+    id = earn(ann, rex, cycle, "A", 40, completed_on: "2024-01-01")
     expect correct(rex, id, 34).status() == 200
 
     next = office.renew(ann.client, cycle).int_at("next.id")
@@ -117,7 +103,7 @@ test "only a reviewer corrects, and a refusal changes nothing" {
     (ann, cy, rex) = (add_person("ann"), add_person("cy"), add_person("rex", "reviewer"))
     program = add_program(with_rules: office.rules(required: 0))
     (closed, cycle) = (first_cycle(ann, program), first_cycle(cy, program))
-    (renewed, id) = (credited(ann, rex, closed, "A", 5), credited(cy, rex, cycle, "A", 5))
+    (renewed, id) = (earn(ann, rex, closed, "A", 5), earn(cy, rex, cycle, "A", 5))
     rejected = office.reject(rex, office.submit(ann, closed, "B").int_at("id")).int_at("id")
     pending = office.submit(cy, cycle, "B").int_at("id")
     _ = office.renew(ann.client, closed)
@@ -165,7 +151,7 @@ test "only a reviewer corrects, and a refusal changes nothing" {
 test "a submission takes 20 corrections, and shows the oldest first" {
   with_server(() => {
     (ann, rex) = (add_person("ann"), add_person("rex", "reviewer"))
-    id = credited(ann, rex, first_cycle(ann, add_program()), "A", 5)
+    id = earn(ann, rex, first_cycle(ann, add_program()), "A", 5)
     for n in 1..=20 {
       expect correct(rex, id, Hours.units(n), "Try {n}").status() == 200
     }
@@ -186,23 +172,16 @@ test "a submission takes 20 corrections, and shows the oldest first" {
 // ## Races and retries
 
 test "when a correction and a renewal race, the renewal has the corrected hours or comes first" {
-  // Each wins if it starts far enough ahead.
-  (delayed, delay) = (each(0, 1), each(0ms, 10ms, 60ms))
   amount = each(0, 4, 35)
   with_server(() => {
     (ann, rex) = (add_person("ann"), add_person("rex", "reviewer"))
     cycle = first_cycle(ann, add_program())
-    id = credited(ann, rex, cycle, "A", 40)
-    replies = simulate(only: [], () => tasks.map_index(2, i => {
-      if i == delayed and delay > 0ms { _ = tasks.sleep(delay) }
-      if i == 0 {
-        correct(rex, id, Hours.units(amount * 100))
-      } else {
-        office.renew(ann.client, cycle)
-      }
-    }))
+    id = earn(ann, rex, cycle, "A", 40)
+    (correction, renewal) = office.race(
+      () => correct(rex, id, Hours.units(amount * 100)),
+      () => office.renew(ann.client, cycle),
+    )
 
-    (correction, renewal) = (replies[0], replies[1])
     standing = ann.client.get("/cycles/{cycle}/standing")
     if correction.status() != 200 {
       expect correction.text_at("code") == "already_renewed"
@@ -222,7 +201,7 @@ test "when three reviewers correct at once, each starts from the last, and the l
   with_server(() => {
     ann = add_person("ann")
     reviewers = ["rex", "roy", "rue"].map(name => add_person(name, "reviewer"))
-    id = credited(ann, reviewers[0], first_cycle(ann, add_program()), "A", 5)
+    id = earn(ann, reviewers[0], first_cycle(ann, add_program()), "A", 5)
     for n in 1..=18 { _ = correct(reviewers[0], id, Hours.units(n)) }
     statuses = simulate(only: [], () => tasks.map_index(3, i => {
       correct(reviewers[i], id, Hours.units(100 + i)).status()
@@ -239,7 +218,7 @@ test "when three reviewers correct at once, each starts from the last, and the l
 test "a correction is saved once, whatever fails, and a late retry doesn't undo the next" {
   with_server(() => {
     (ann, rex) = (add_person("ann"), add_person("rex", "reviewer"))
-    id = credited(ann, rex, first_cycle(ann, add_program()), "A", 5)
+    id = earn(ann, rex, first_cycle(ann, add_program()), "A", 5)
     retrying = Person { ..rex, client: rex.client.with_header("idempotency-key", "k") }
     _ = simulate(() => correct(retrying, id, 4))
     expect correct(retrying, id, 4).int_at("corrections.size") == 1
@@ -268,7 +247,7 @@ test "the database changes a credit only with a correction that says so, and kee
   with_server(() => {
     (ann, rex, roy) =
       (add_person("ann"), add_person("rex", "reviewer"), add_person("roy", "reviewer"))
-    office.earn(ann, rex, first_cycle(ann, add_program()), "A", 5)
+    earn(ann, rex, first_cycle(ann, add_program()), "A", 5)
     store([correction_by(roy.id, 5, 4)])
 
     for write in [

@@ -1,7 +1,6 @@
 // Tests of deleting a certificate.
 import keys
 import sql
-import tasks
 import server/scenarios { Reply, TestClient, anonymous }
 import ./hours { Hours }
 import ./office { Person, add_person, add_program, admin, first_cycle, with_server }
@@ -174,8 +173,7 @@ table Rival | own: Int | deletion: Int {
 }
 
 test "a write that races a deletion gets 404, goes with the certificate, or keeps all of it" {
-  // Each wins if it starts far enough ahead.
-  (rival, delayed, delay) = (each(Rival.all), each(0, 1), each(0ms, 10ms, 60ms))
+  rival = each(Rival.all)
   with_server(() => {
     (ann, rex) = (add_person("ann"), add_person("rex", "reviewer"))
     program = add_program(with_rules: office.rules(required: 0))
@@ -184,19 +182,18 @@ test "a write that races a deletion gets 404, goes with the certificate, or keep
     _ = office.reject(rex, submit(ann, mistake, "A").int_at("id"))
     if rival == :credit { _ = submit(ann, mistake, "B") }
 
-    statuses = simulate(only: [], () => tasks.map_index(2, i => {
-      if i == delayed and delay > 0ms { _ = tasks.sleep(delay) }
-      reply = match if i == 0 { rival } else { Rival.delete } {
+    (write, deletion) = office.race(
+      () => match rival {
         :submit => submit(ann, mistake, "B")
         :extend => office.extend(mistake.cycle, "2027-06-30")
         :credit => office.credit(rex, 2)
         :renew => office.renew(ann.client, mistake.cycle)
         :delete => office.delete_certificate(mistake.id)
-      }
+      },
+      () => office.delete_certificate(mistake.id),
+    )
 
-      reply.status()
-    }))
-
+    statuses = [write.status(), deletion.status()]
     expect statuses == [404, 204] or statuses == [rival.own, rival.deletion]
     if statuses[1] == 409 {
       for path in mistake.paths() { expect ann.client.get(path).status() == 200 }

@@ -237,23 +237,16 @@ test "new rules keep a cycle's extra hours, and don't reach one that's past its 
 // ## Races and retries
 
 test "when an extension and a renewal race, the renewal covers the extra hours or comes first" {
-  // Each wins if it starts far enough ahead.
-  (delayed, delay) = (each(0, 1), each(0ms, 10ms, 60ms))
   extra = each(2, 6)
   with_server(() => {
     (ann, rex) = (add_person("ann"), add_person("rex", "reviewer"))
     cycle = first_cycle(ann, add_program())
     office.earn(ann, rex, cycle, "A", 35)
-    replies = simulate(only: [], () => tasks.map_index(2, i => {
-      if i == delayed and delay > 0ms { _ = tasks.sleep(delay) }
-      if i == 0 {
-        office.extend(cycle, "2028-01-31", Hours.units(extra * 100))
-      } else {
-        office.renew(ann.client, cycle)
-      }
-    }))
+    (extension, renewal) = office.race(
+      () => office.extend(cycle, "2028-01-31", Hours.units(extra * 100)),
+      () => office.renew(ann.client, cycle),
+    )
 
-    (extension, renewal) = (replies[0], replies[1])
     granted = ann.client.get("/cycles/{cycle}").int_at("extensions.size")
     if extension.status() != 200 {
       expect extension.text_at("code") == "already_renewed"

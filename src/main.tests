@@ -26,8 +26,7 @@ fn set_up_professional(name: Str) -> Customer {
   _ = holder.client.delete("/submissions/{office.submit(holder, current, "{name} 4").int_at("id")}")
 
   ready = first_cycle(holder, program, "2026-04-01")
-  mistaken = office.submit(holder, ready, "{name} 5").int_at("id")
-  _ = office.credit(reviewer, mistaken)
+  mistaken = office.earn(holder, reviewer, ready, "{name} 5", 5)
   _ = office.correct(reviewer, mistaken, 4, "{name} left early.")
   extension = json.object().put("until", "2027-04-30").put("note", "{name} was ill.")
   _ = admin().post("/cycles/{ready}/extend", extension.finish())

@@ -2,6 +2,7 @@
 // and clock. Each such test begins on 2027-03-01.
 import json
 import keys { FakeKeys }
+import tasks
 import server/db { Schema }
 import server/scenarios { Reply, TestClient, as_user }
 import server/test_db
@@ -104,7 +105,7 @@ pub fn correct(reviewer: Person, id: Int, amount: Hours, note: Str = "Recounted.
   reviewer.client.post("/submissions/{id}/correct", body.finish())
 }
 
-// Submits a course, and has it credited in full.
+// Submits a course, has it credited in full, and returns its id.
 pub fn earn(
   holder: Person,
   reviewer: Person,
@@ -113,9 +114,10 @@ pub fn earn(
   amount: Hours,
   category: Str = "live",
   completed_on: Str = "2027-02-01",
-) {
+) -> ignorable Int {
   id = submit(holder, cycle_id, code, amount, category, completed_on).int_at("id")
   expect credit(reviewer, id).status() == 200
+  id
 }
 
 pub fn renew(client: TestClient, cycle_id: Int) -> Reply {
@@ -135,4 +137,16 @@ pub fn extend(
 
 pub fn delete_certificate(id: Int, by: TestClient = admin()) -> Reply {
   by.delete("/certificates/{id}")
+}
+
+// Makes two calls at once, and returns their replies. Each wins if it starts far enough ahead, so
+// the test is run again with each one delayed by each amount.
+pub fn race(one: concurrent fn() -> Reply, other: concurrent fn() -> Reply) -> (Reply, Reply) {
+  (delayed, delay) = (each(0, 1), each(0ms, 10ms, 60ms))
+  replies = simulate(only: [], () => tasks.map_index(2, i => {
+    if i == delayed and delay > 0ms { _ = tasks.sleep(delay) }
+    if i == 0 { one() } else { other() }
+  }))
+
+  (replies[0], replies[1])
 }

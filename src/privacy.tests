@@ -95,8 +95,7 @@ test "Bo can't tell whether Ann's credit was corrected" {
   amount = each(Hours.units(0), Hours.units(300))
   two_worlds.run(with_server, worlds => {
     cast = set_up()
-    id = office.submit(cast.ann, cast.anns_cycle, "B", 7, "self_study").int_at("id")
-    _ = office.credit(cast.rex, id)
+    id = earn(cast.ann, cast.rex, cast.anns_cycle, "B", 7, "self_study")
     _ = worlds.secretly(
       owner: cast.ann.client,
       outsiders: [cast.bo.client, anonymous()],
@@ -142,8 +141,7 @@ test "Bo can't tell whether Ann renewed, or was issued another certificate" {
   set_time_limit(5m)
   two_worlds.run(with_server, worlds => {
     cast = set_up()
-    id = office.submit(cast.ann, cast.anns_cycle, "B", 7).int_at("id")
-    _ = office.credit(cast.rex, id)
+    id = earn(cast.ann, cast.rex, cast.anns_cycle, "B", 7)
     _ = worlds.secretly_either(
       owner: cast.ann.client,
       outsiders: [cast.bo.client, anonymous()],

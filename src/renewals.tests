@@ -139,8 +139,7 @@ test "a repeat with 20 corrections can't be canceled, though that keeps its cycl
   with_server(() => {
     (ed, rex) = (add_person("ed"), add_person("rex", "reviewer"))
     first = first_cycle(ed, add_program(), "2025-06-01")
-    original = office.submit(ed, first, "Part A", 30, completed_on: "2025-06-01").int_at("id")
-    _ = office.credit(rex, original)
+    original = earn(ed, rex, first, "Part A", 30, completed_on: "2025-06-01")
     second = office.renew(ed.client, first).int_at("next.id")
     earn(ed, rex, second, "B-1", 30, completed_on: "2026-06-01")
     repeat = plain_sql.earn_with_older_key(rex, second, "Part 🅰", 5)
