@@ -123,7 +123,7 @@ test "a make-up isn't credited once the shortfall is filled, and a correction ca
   })
 }
 
-test "not_short comes after every other refusal, and only stops a make-up's submission or credit" {
+test "not_short follows the refusals of any course, and only stops a make-up's submission or credit" {
   with_server(() => {
     (ann, rex, cycle) = set_up("ann")
     _ = extend(cycle, "2027-03-31")

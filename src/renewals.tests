@@ -294,7 +294,7 @@ test "the database refuses a renewal that's early, strands a submission or leave
   })
 }
 
-test "the database keeps every cycle, with its dates, and a renewed one as it was" {
+test "the database keeps a certificate's cycles together, with their dates, and a renewal as it was" {
   with_server(() => {
     ann = add_person("ann")
     _ = office.renew(ann.client, first_cycle(ann, add_program(with_rules: rules(required: 0))))

@@ -67,7 +67,7 @@ test "a decision changes its own submission alone, and one that's refused change
   })
 }
 
-test "a decision is final, and only a rejected course may be submitted again" {
+test "a submission is decided once, and a rejection frees its course while a credit doesn't" {
   with_server(() => {
     (ann, rex) = (add_person("ann"), add_person("rex", "reviewer"))
     cycle = first_cycle(ann, add_program())
@@ -126,7 +126,7 @@ test "of two spellings that an older key let in, one is credited, even in a race
   })
 }
 
-test "the database refuses to take a credit back, or to hold a course twice" {
+test "the database refuses to overwrite or delete a credit, or to hold one course key twice" {
   with_server(() => {
     (ann, rex) = (add_person("ann"), add_person("rex", "reviewer"))
     cycle = first_cycle(ann, add_program())

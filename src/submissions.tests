@@ -45,7 +45,7 @@ test "a course has to be completed, within the cycle's dates and in one of its c
   })
 }
 
-test "a professional submits a course once, unless they withdraw it" {
+test "a professional can't repeat a pending course, but can submit one that they withdrew" {
   with_server(() => {
     (ann, bo, program) = (add_person("ann"), add_person("bo"), add_program())
     (cycle, other_certificate) = (first_cycle(ann, program), first_cycle(ann, add_program("Law")))
