@@ -1,51 +1,21 @@
 #!/usr/bin/env python3
 """Applies new rules to a large program's current cycles while the office is at work."""
-import itertools
-import os
-import subprocess
 import time
 from concurrent.futures import ThreadPoolExecutor
 from datetime import date, timedelta
 
-from service import ADMIN, CATEGORIES, YESTERDAY, add_person, call, ok, with_two_servers
+from service import (
+    ADMIN, CATEGORIES, add_person, add_program, call, earn, issue, ok, run_sql, submit, terms,
+    with_two_servers,
+)
 
 # With the most categories, this many take seconds to change, as 30,000 with a few would.
 CERTIFICATES = 6000
-numbers = itertools.count()
-
-
-def terms(cap):
-    caps = {category: cap for category in CATEGORIES}
-    rules = {"required_hours": 0, "carryover_limit": 10, "category_caps": caps}
-    return {"cycle_months": 12, "rules": rules}
-
-
-def issue(holder, program):
-    number = next(numbers)
-    certificate = {
-        "number": f"N-{number}",
-        "holder_id": holder,
-        "program_id": program,
-        "starts_on": YESTERDAY,
-    }
-    return ok(ADMIN, "POST", "/certificates", certificate, copy=number)["cycle_id"]
-
-
-def submit(token, cycle):
-    number = next(numbers)
-    course = {
-        "provider": "Acme",
-        "course_code": str(number),
-        "category": CATEGORIES[0],
-        "hours": 1,
-        "completed_on": YESTERDAY,
-    }
-    return ok(token, "POST", f"/cycles/{cycle}/submissions", course, copy=number)["id"]
 
 
 def copy_first_certificate():
     """Fills the program by SQL, since issuing each certificate would take most of a minute."""
-    statement = f"""
+    run_sql(f"""
         with added as (
           insert into certificate (number, holder_id, program_id)
           select 'Copy ' || n, holder_id, program_id
@@ -55,8 +25,7 @@ def copy_first_certificate():
         select added.id, holder_id, 1, starts_on, ends_on, 0, required_hours, carryover_limit,
           category_caps
         from added, cycle;
-        analyze certificate, cycle"""
-    subprocess.run(["psql", "-qc", statement, os.environ["DATABASE_URL"]], check=True)
+        analyze certificate, cycle""")
 
 
 def open_cycles():
@@ -70,21 +39,23 @@ def open_cycles():
 def check():
     holder, ann = add_person("Ann", "professional")
     _, rex = add_person("Rex", "reviewer")
-    program = ok(ADMIN, "POST", "/programs", {"name": "P", **terms(8)})["id"]
+    program = add_program(required=0, caps=dict.fromkeys(CATEGORIES, 8))
     issue(holder, program)
     copy_first_certificate()
     unused = [cycle["id"] for cycle in open_cycles()]
 
+    def new_submission():
+        return f"/submissions/{submit(ann, unused.pop(), category=CATEGORIES[0])}"
+
     def decide(decision):
-        ok(rex, "POST", f"/submissions/{submit(ann, unused.pop())}/{decision}", {"note": "Seen."})
+        ok(rex, "POST", f"{new_submission()}/{decision}", {"note": "Seen."})
 
     def correct():
-        path = f"/submissions/{submit(ann, unused.pop())}"
-        ok(rex, "POST", f"{path}/credit", {})
+        path = f"/submissions/{earn(ann, rex, unused.pop(), category=CATEGORIES[0])}"
         ok(rex, "POST", f"{path}/correct", {"hours": 0, "note": "Recounted."}, copy=1)
 
     def withdraw():
-        assert call(ann, "DELETE", f"/submissions/{submit(ann, unused.pop())}", copy=1)[0] == 204
+        assert call(ann, "DELETE", new_submission(), copy=1)[0] == 204
 
     def extend():
         path = f"/cycles/{unused.pop()}"
@@ -114,7 +85,8 @@ def check():
             time.sleep(0.5)
 
     with ThreadPoolExecutor(1 + len(writes)) as pool:
-        body = {**terms(9), "apply_to_current_cycles": True}
+        body = terms(required=0, caps=dict.fromkeys(CATEGORIES, 9))
+        body["apply_to_current_cycles"] = True
         change = pool.submit(ok, ADMIN, "PUT", f"/programs/{program}", body)
         list(pool.map(repeat, writes))
 

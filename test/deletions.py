@@ -1,51 +1,26 @@
 #!/usr/bin/env python3
 """Races deletions against other writes on two servers, and deletes the largest certificate."""
 import itertools
-import time
-from concurrent.futures import ThreadPoolExecutor
 from datetime import date, timedelta
 
-from service import ADMIN, YESTERDAY, add_person, call, ok, with_two_servers
+from service import (
+    ADMIN, LONGEST_NOTE, YESTERDAY, add_person, add_program, call, course, issue, ok, race, submit,
+    with_two_servers,
+)
 
-NOTE = "x" * 2000
-EXTENSION = {"until": str(date.fromisoformat(YESTERDAY) + timedelta(days=400)), "note": NOTE}
-numbers = itertools.count()
-
-
-def new_course():
-    return {
-        "provider": "Acme",
-        "course_code": str(next(numbers)),
-        "category": "live",
-        "hours": 1,
-        "completed_on": YESTERDAY,
-    }
-
-
-def race(certificate, rival, lead):
-    """Returns the statuses of the rival and of the deletion, which starts `lead` seconds ahead."""
-
-    def send(delay, request, copy):
-        time.sleep(max(delay, 0))
-        return call(*request, copy=copy)[0]
-
-    with ThreadPoolExecutor(2) as pool:
-        return tuple(pool.map(send, [lead, -lead], [rival, (ADMIN, "DELETE", certificate)], [0, 1]))
+UNTIL = str(date.fromisoformat(YESTERDAY) + timedelta(days=400))
+REJECTION = {"note": LONGEST_NOTE}
+EXTENSION = {"until": UNTIL, "note": LONGEST_NOTE}
 
 
 def check():
     holder, ann = add_person("Ann", "professional")
     _, rex = add_person("Rex", "reviewer")
-    rules = {"required_hours": 0, "carryover_limit": 10, "category_caps": {"live": None}}
-    program = ok(ADMIN, "POST", "/programs", {"name": "P", "cycle_months": 12, "rules": rules})
+    program = add_program(required=0)
 
-    def issue():
-        body = {"holder_id": holder, "program_id": program["id"], "starts_on": YESTERDAY}
-        issued = ok(ADMIN, "POST", "/certificates", {"number": f"N-{next(numbers)}", **body})
-        return f"/certificates/{issued['id']}", issued["cycle_id"]
-
-    def submit(cycle):
-        return f"/submissions/{ok(ann, 'POST', f'/cycles/{cycle}/submissions', new_course())['id']}"
+    def new_certificate():
+        cycle = issue(holder, program)
+        return f"/certificates/{ok(rex, 'GET', f'/cycles/{cycle}')['certificate_id']}", cycle
 
     def what_is_left(certificate, cycle):
         return (
@@ -56,28 +31,32 @@ def check():
 
     kinds = ["submit", "withdraw", "extend", "credit", "renew"]
     for kind, step in itertools.product(kinds, range(-20, 20)):
-        certificate, cycle = issue()
-        submission = submit(cycle)
+        certificate, cycle = new_certificate()
+        submission = f"/submissions/{submit(ann, cycle)}"
         if kind == "renew":
-            ok(rex, "POST", f"{submission}/reject", {"note": NOTE})
+            ok(rex, "POST", f"{submission}/reject", REJECTION)
 
         rival, if_it_is_first = {
-            "submit": ((ann, "POST", f"/cycles/{cycle}/submissions", new_course()), (201, 204)),
+            "submit": ((ann, "POST", f"/cycles/{cycle}/submissions", course()), (201, 204)),
             "withdraw": ((ann, "DELETE", submission), (204, 204)),
             "extend": ((ADMIN, "POST", f"/cycles/{cycle}/extend", EXTENSION), (200, 204)),
             "credit": ((rex, "POST", f"{submission}/credit", {}), (200, 409)),
             "renew": ((ann, "POST", f"/cycles/{cycle}/renew"), (201, 409)),
         }[kind]
-        statuses = race(certificate, rival, lead=step / 4000)
+
+        # The deletion starts this many seconds ahead.
+        lead = step / 4000
+        replies = race(rival, (ADMIN, "DELETE", certificate), delays=[max(lead, 0), max(-lead, 0)])
+        statuses = tuple(status for status, _ in replies)
         assert statuses in [(404, 204), if_it_is_first], (kind, statuses)
         left = what_is_left(certificate, cycle)
         assert left == ((404, 404, 0) if statuses[1] == 204 else (200, 200, 1)), (kind, left)
 
-    certificate, cycle = issue()
+    certificate, cycle = new_certificate()
     for _ in range(20):
         ok(ADMIN, "POST", f"/cycles/{cycle}/extend", EXTENSION)
     for _ in range(1000):
-        ok(rex, "POST", f"{submit(cycle)}/reject", {"note": NOTE}, copy=1)
+        ok(rex, "POST", f"/submissions/{submit(ann, cycle)}/reject", REJECTION, copy=1)
     assert call(ADMIN, "DELETE", certificate)[0] == 204
     assert what_is_left(certificate, cycle) == (404, 404, 0)
 

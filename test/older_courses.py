@@ -1,9 +1,10 @@
 #!/usr/bin/env python3
-"""Renews beside three full cycles of the longest courses, whose keys an older release made."""
-import os
-import subprocess
+"""Renews beside three full cycles of the longest courses, whose keys an older release made.
 
-from service import ADMIN, YESTERDAY, add_person, call, ok, with_two_servers
+Run it with --thorough, as the gate does. A development build is several times slower at making
+keys, and can go over a request's CPU limit here.
+"""
+from service import YESTERDAY, add_person, add_program, call, issue, ok, run_sql, with_two_servers
 
 CYCLES = 3
 CREDITS = 1000 * CYCLES
@@ -11,25 +12,23 @@ CREDITS = 1000 * CYCLES
 
 def store_credits(holder, reviewer):
     """The last is the same course as the first. U+FDFA grows the most when it's normalized."""
-    statement = f"""
+    run_sql(f"""
         insert into submission (cycle_id, holder_id, provider, course_code, course_key, key_version,
           category, hours, completed_on)
         select n / 1000 + 1, {holder}, repeat(U&'\\FDFA', 200),
           lpad((n % {CREDITS - 1})::text, 200, U&'\\FDFA'), int8send(n), 3, 'live', 1, '{YESTERDAY}'
         from generate_series(0, {CREDITS - 1}) as n order by n;
         update submission
-        set status = 'credited', credited_hours = hours, reviewer_id = {reviewer}, decided_at = now()"""
-    subprocess.run(["psql", "-qc", statement, os.environ["DATABASE_URL"]], check=True)
+        set status = 'credited', credited_hours = hours, reviewer_id = {reviewer},
+          decided_at = now()""")
 
 
 def check():
     holder, ann = add_person("Ann", "professional")
     reviewer, rex = add_person("Rex", "reviewer")
-    rules = {"required_hours": 30, "carryover_limit": 10, "category_caps": {"live": None}}
-    program = ok(ADMIN, "POST", "/programs", {"name": "P", "cycle_months": 12, "rules": rules})
-    certificate = {"holder_id": holder, "program_id": program["id"], "starts_on": YESTERDAY}
-    for number in range(CYCLES):
-        ok(ADMIN, "POST", "/certificates", {"number": f"N-{number}", **certificate})
+    program = add_program()
+    for _ in range(CYCLES):
+        issue(holder, program)
     store_credits(holder, reviewer)
 
     for copy, cycle in enumerate([1, CYCLES]):
