@@ -1,10 +1,65 @@
 # Continuing Education Renewal Office
 
-An HTTP service on Postgres. Professionals submit course hours, reviewers credit or reject them, and
-a certificate renews when its cycle has enough. Until then, a reviewer can correct a credit.
-Administrators set each program's required hours, category caps and carryover limit, and can extend
-a cycle's deadline or delete a certificate that was issued by mistake. Staff can list who is near a
+Licensed professionals have to complete a number of course hours in each renewal cycle to keep their
+certificates. This HTTP service keeps those records in Postgres, for three kinds of people:
+
+- **Professionals** submit their courses, see where they stand, and renew. They see only their own
+  records.
+- **Reviewers** credit or reject each submission, and can correct a credit until its cycle is renewed.
+- **Administrators** add people, issue certificates, and set each program's required hours, category
+  caps and carryover limit. They can also extend a deadline, or delete a certificate that was issued
+  by mistake.
+
+Reviewers and administrators are *staff*. They see everyone's records, and can list who is near a
 deadline and still short, and who has the hours but hasn't renewed.
+
+## From issue to renewal
+You need Stet, Postgres 14 or later, bash, openssl, and curl 7.82 or later. Paste these blocks into
+one shell, in this folder. They expect a new database, as a fresh checkout has.
+
+First build the server, start it with a development database, and wait until it answers. ADMIN_TOKEN
+is the first administrator's token.
+
+    stet build
+    export ADMIN_TOKEN=$(openssl rand -hex 16)
+    kit/bin/with-database tmp/main 2> tmp/server.log &
+    curl -s -w '\n' --retry 60 --retry-delay 1 --retry-connrefused 127.0.0.1:8080/healthz
+
+    send() { curl -s -w '\n' -H "Authorization: Bearer $1" "127.0.0.1:8080$2" "${@:3}"; }
+    today=$(date -u +%F)
+
+The administrator adds Ann and Rex, who get the ids 2 and 3, and makes a token for each.
+
+    send $ADMIN_TOKEN /accounts --json '{"name": "Ann", "role": "professional"}'
+    send $ADMIN_TOKEN /accounts --json '{"name": "Rex", "role": "reviewer"}'
+    ann=$(send $ADMIN_TOKEN /accounts/2/token -X POST | cut -d'"' -f4)
+    rex=$(send $ADMIN_TOKEN /accounts/3/token -X POST | cut -d'"' -f4)
+
+The administrator then sets up a program that requires 30 hours every two years, and issues Ann a
+certificate in it. That opens her first cycle, whose id is 1.
+
+    send $ADMIN_TOKEN /programs --json '{"name": "Nursing", "cycle_months": 24, "rules":
+      {"required_hours": 30, "carryover_limit": 10, "category_caps": {"live": null, "self_study": 8}}}'
+    send $ADMIN_TOKEN /certificates --json '{"number": "RN-1", "holder_id": 2, "program_id": 1,
+      "starts_on": "'$today'"}'
+
+Ann submits a course of 34.5 hours. Pending hours don't count yet, so Rex's list shows her with a
+`short_by` of 30. He credits the course.
+
+    send $ann /cycles/1/submissions --json '{"provider": "Acme", "course_code": "ETH-101",
+      "category": "live", "hours": 34.5, "completed_on": "'$today'"}'
+    send $rex '/shortfalls?within_days=750'
+    send $rex /submissions/1/credit --json '{}'
+
+Her standing now has a `short_by` of 0, so she renews. That closes the cycle, and opens the next with
+a `carried_in` of 4.5. The last line stops the server.
+
+    send $ann /cycles/1/standing
+    send $ann /cycles/1/renew -X POST
+    kill $!
+
+Nothing renews by itself. A cycle can be renewed once it has begun, has nothing pending, and has
+enough hours. The next one begins the day after its `ends_on`, whenever the renewal is made.
 
 ## How hours are counted
 1. **Caps come first.** Credited hours above a category's cap count toward nothing.
@@ -18,45 +73,12 @@ new ones meet the requirement, and the other 3 carry over.
 
 **An extension** moves a cycle's `deadline` past its `ends_on`, and may add extra hours to its
 requirement. A course that's completed in the added days is a *make-up*, and is only accepted while
-the cycle is short and its category is below its cap. It shares the cycle's caps and counts toward the
-renewal, but the carryover is what it would be without it. The next cycle still begins the day after
-`ends_on`.
-
-## Running it
-It needs Postgres 14 or later. `stet build` writes tmp/main to try, and `stet release` writes a
-release to out/.
-
-    export ADMIN_TOKEN=$(openssl rand -hex 16)    # the first administrator's token
-    kit/bin/with-database tmp/main &              # serves 127.0.0.1:8080
-
-That starts a development database. In production, set DATABASE_URL and run the program itself,
-which makes its own tables. HOST and PORT say where it listens, and HOSTS lists its public names.
-Several copies can share a database. An upgrade checks the stored rows against its new rules, and
-doesn't start if one was broken by hand, as by a renewal in plain SQL that opened no next cycle.
-
-On a new database, this takes a certificate from issue to renewal:
-
-    as() { token=$1 path=$2; shift 2; curl -s "127.0.0.1:8080$path" -H "Authorization: Bearer $token" "$@"; echo; }
-    today=$(date -u +%F)
-
-    as $ADMIN_TOKEN /accounts --json '{"name": "Ann", "role": "professional"}'
-    as $ADMIN_TOKEN /accounts --json '{"name": "Rex", "role": "reviewer"}'
-    ann=$(as $ADMIN_TOKEN /accounts/2/token -X POST | cut -d'"' -f4)
-    rex=$(as $ADMIN_TOKEN /accounts/3/token -X POST | cut -d'"' -f4)
-    as $ADMIN_TOKEN /programs --json '{"name": "Nursing", "cycle_months": 24, "rules":
-      {"required_hours": 30, "carryover_limit": 10, "category_caps": {"live": null, "self_study": 8}}}'
-    as $ADMIN_TOKEN /certificates --json '{"number": "RN-1", "holder_id": 2, "program_id": 1, "starts_on": "'$today'"}'
-
-    as $ann /cycles/1/submissions --json '{"provider": "Acme", "course_code": "ETH-101",
-      "category": "live", "hours": 34.5, "completed_on": "'$today'"}'
-    as $rex '/shortfalls?within_days=750'       # Ann is short by 30, with 34.5 pending
-    as $rex /submissions/1/credit --json '{}'
-    as $ann /cycles/1/standing
-    as $ann /cycles/1/renew -X POST             # the next cycle has 4.5 carried in
+the cycle is short and its category is below its cap. It shares the cycle's caps and counts toward
+the renewal, but the carryover is what it would be without it.
 
 ## Routes
-Send `Authorization: Bearer TOKEN`. Staff are reviewers and administrators. They see everyone's
-records, while a professional gets 404 for anyone else's. A field with `?` is optional.
+Send `Authorization: Bearer TOKEN`. A professional gets 404 for anyone else's records. A field with
+`?` is optional.
 
 | Route | Who | Input |
 |-|-|-|
@@ -90,147 +112,122 @@ error has an `error` message, and often a `code` or a `field`. A JSON field or a
 that isn't known gets 400 `unknown_name`, with the first such name as `field`. A write that's repeated
 with the same `Idempotency-Key` header is done once, except that each request for a token makes a new one.
 
+Hours have two decimal places, and each amount is at most 10,000. A cycle lasts up to 1,200 months,
+and has up to 1,000 submissions, counting rejected ones. A program has up to 100 categories, each
+named with up to 40 lower-case letters, digits and underscores. Other names have up to 200 characters,
+and notes 2,000.
+
 Every submission shows its `corrections`, oldest first, each with `from`, `to`, `reviewer_id`,
 `corrected_at` and `note`, and whether it `is_make_up`. Every cycle shows its `deadline`, and its
 `extensions`, oldest first, each with `until`, `extra_hours`, `administrator_id`, `granted_at` and
-`note`. NOTES.md has the smaller rules, and src/tables.sql has the tables.
+`note`. NOTES.md has the smaller rules.
 
 ## Limits
-- **A course counts once for each professional,** across all of their certificates. If an earlier
-  release credited one twice, a cycle that has either credit can't be renewed until a reviewer cancels
-  one. Only the renewal's refusal says so, since standings and the staff lists count both.
-- **There's no catalog of courses.** Separators are ignored, so "Level I-II" is refused as a repeat of
-  "Level III". If your course really is different, add a word to its code, and the reviewer judges it.
-- **A missed deadline has no grace period of its own.** You can still submit courses that were completed
-  by then, and renew if they're enough, but a later course only counts under an extension.
+### For professionals and reviewers
+- **A course counts once for you,** across all of your certificates. One that you retake in a later
+  cycle needs another code, such as `CPR 2027`.
+- **Courses are told apart by spelling,** without separators, so `Level I-II` repeats `Level III`. If
+  yours really is different, add a word to its code.
+- **A deadline has no grace period.** You can still submit courses that were completed by then, but a
+  later one needs an extension. If you're short and over a year late, you can't catch up with new courses.
+- **Renewing early closes the cycle,** so a course taken in the rest of its dates counts for nothing.
+- **A course that an earlier release credited twice** stops either credit's cycle from renewing, until
+  a reviewer cancels one. Standings and the staff lists still count both.
+- **A credit with 20 corrections can't be corrected or canceled,** even if that keeps its cycle from
+  renewing.
+
+### For administrators
+- **You can make a token for anyone** but the first administrator, and not only for a reviewer. What's
+  done with it bears that person's name.
+- **A slip in `cycle_months` stays with the cycles that opened under it.**
 - **A cycle can be extended 20 times, to at most 365 days past its `ends_on`.** A date that's too late
   can't be taken back, and after the twentieth, nor can extra hours.
-- **An extension may run past the end of the next cycle,** which keeps its own dates. Renewing then
-  gives the certificate an earlier deadline, which may have passed, so the next cycle may need an
-  extension too.
-- **Renewing early closes the cycle,** so a course taken in the rest of its dates counts for nothing.
-- **A credit can be corrected 20 times, and only until its cycle is renewed.** After the twentieth it
-  can't even be canceled, even if that keeps its cycle from renewing. A rejection can't be corrected,
-  but the course can be submitted again.
-- **A new number may have only visible letters, their accents and digits,** in any script, and the
-  characters U+0020 to U+007E. One that was stored with a stray character, such as a tab, keeps working,
-  but doesn't reserve its clean spelling.
-- **A certificate's holder, start date and number can't be changed.** Delete it, which can't be undone,
-  and issue the right one.
-- **A certificate that has been renewed can't be deleted or revoked.** One with credited hours can only
-  be deleted once a reviewer has corrected each credit to 0.
-- **Ids come from counters that everyone shares.** The gaps between your own show how many records
-  were added meanwhile, though not whose they are or what's in them.
-- **Administrators are trusted with reviewers' tokens.** One can make a token for any reviewer, and
-  what's done with it bears that reviewer's name.
+- **An extension may run past the next cycle's end.** Renewing then gives the certificate an earlier
+  deadline, which may already have passed.
+- **A certificate can't be edited.** Delete it, which can't be undone, and issue the right one. A
+  reviewer first has to cancel any credits. Once renewed, it can't be deleted or revoked.
+
+### For those who write clients
+- **An `Idempotency-Key` lasts a day.** For that day, repeating an extension that a release without
+  deletion made can still show a deleted cycle.
+- **Ids come from shared counters,** so the gaps between yours show how many records others have added.
+
+### For operators
+- **An older build starts on an upgraded database, and can give wrong answers.** Leave none running.
+- **Restoring a backup brings revoked tokens back,** so revoke them again.
 - **Nothing else may write to the database.** If plain SQL drops a category that's in use, that cycle's
-  standing and renewal get 500 until it's put back, and so does a page of a list that has it.
+  standing, its renewal and any page of a staff list that has it get 500.
 - **A program can have about 150,000 certificates,** or a fifth as many if it has many categories.
-  Applying new rules to that many current cycles held other writes up for 25 seconds on our machine.
-  Past 30 seconds it's refused with 503, unless the office is idle.
-- Hours have two decimal places, and each amount is at most 10,000. A cycle lasts up to 1,200 months
-  and has up to 1,000 submissions. A program has up to 100 categories, each named with up to 40
-  lower-case letters, digits and underscores. Other names have up to 200 characters, and notes 2,000.
+  Applying new rules to them can take minutes, and holds other writes up for at most 30 seconds. If
+  that isn't enough, it gets 503.
 
-## What's proved, checked and tested
-**Proved,** given today's date and what's read from the database, including each category's total hours:
-- A category counts for its credited hours or its cap, whichever is less. The shortfall and the
-  carryover are worked out from those capped hours, as described above. How a standing splits carried
-  hours into `carried_spent` and `carried_expiring` is only tested.
-- The carryover is never more than the limit, or than the cycle's own capped hours, so carried hours
-  can't roll on. No hour both meets the requirement and carries over.
-- The carryover is what it would be without make-up hours, so someone who needed them carries nothing.
-  A standing's `make_up` is what they add to `counted`.
-- A renewal and a standing both use that cycle's own requirement, caps, limit and carried hours, and
-  its latest extension's extra hours.
-- A cycle is closed only after both of a renewal's checks in the table below have passed. Finding the
-  holder's credits, and telling which are the same course, are only tested. The certificate's next
-  cycle begins the day after its `ends_on`, with the carryover that was worked out.
-- A first cycle starts on the date that was asked for, with nothing carried in. Each cycle opens
-  under the program's rules. It ends the day before its anniversary, or at the end of a month that's
-  too short to have one.
-- No extension is saved in a renewed cycle, or moves a deadline earlier. It has the extra hours that
-  were given, or else the last ones.
-- A correction is saved only after a check that the cycle is open, and that the hours are no more than
-  were submitted. That it's saved to the submission that was checked is only tested.
-- A certificate is deleted only after a check that its open cycle is its first, and has no credited
-  submissions. Finding that cycle and counting its credits are only tested.
-- Apart from setting up and upgrading its tables, the service only writes to them through the
-  functions that src/main.stet lists.
+## Running it in production
+`stet release` writes the program to out/. Set DATABASE_URL and an ADMIN_TOKEN of at least 16 bytes,
+and run it. HOST and PORT say where it listens, and HOSTS lists its public names. Several copies can
+share a database. The program makes and upgrades its own tables, and doesn't start if a row that was
+changed by hand breaks one of an upgrade's new rules.
 
-These checks are also proved to give the right answer. A request that passes one may still be refused
-for another reason, as a repeated course is.
+## What's proved, and what's only tested
+### Proved
+The proofs take today's date and what's read from the database as given, including each category's
+total hours.
+- **Hours.** The counted hours, the shortfall and the carryover are as "How hours are counted" says,
+  by the cycle's own rules, carried hours and extra hours. The carryover never exceeds the limit or
+  the cycle's own capped hours without make-ups, and no hour both meets the requirement and carries.
+- **Renewals.** A cycle is closed only if it's open, has begun, has nothing pending and has enough
+  hours, and none of its credits shares a course key with another that was read. The next cycle
+  begins the day after its `ends_on`, with the carryover that was worked out.
+- **New cycles.** A first cycle starts on the date that was asked for, with nothing carried in. Each
+  cycle opens under the program's rules. It ends the day before its anniversary, or at the end of a
+  month that's too short to have one.
+- **Changes.** An extension is saved only in an open cycle, never moves its deadline earlier, and has
+  the extra hours that were given or else the last ones. A correction is saved only after a check that
+  the cycle is open and the hours are no more than were submitted. A certificate is deleted only after
+  a check that its open cycle is its first and has no credits.
+- **Checks.** These pass exactly when they should: the checks of a course's dates and category, of
+  whether a make-up would add hours, of the conditions for a renewal, of the limits on a correction, an
+  extension or a deletion, and of a caller's role. A request that passes one may still fail another.
+- **Writers.** Apart from its migrations, the service writes to its tables only through the functions
+  that src/main.stet lists.
 
-| The check of | Passes exactly when |
+### Checked by the database at every commit
+The database works out each renewal's hours and carryover again. It keeps a certificate's cycles in an
+unbroken chain, a renewed cycle as it was, and a submission's course and hours as they were sent. It
+changes a credit or a deadline only along with a record that names a reviewer or an administrator.
+Unique indexes keep a number taken, and stop a holder from having one course key pending or credited
+twice.
+
+These checks aren't proofs, and can't tell who is writing. Plain SQL can still act in a real reviewer's
+or administrator's name, change an open cycle's rules, or get around those two indexes.
+
+### Only tested
+- **Everything around the proved parts.** That includes whether each route makes the right checks,
+  whether the right rows are read, added up and saved, what requests and replies carry, whose account
+  a token opens, and that reviewers count as staff.
+- **Privacy.** Scenes are played twice, with one person's records changed, and another has to get the
+  same bytes from every route. That doesn't cover timing, or the gaps between ids.
+- **Spellings.** Which spellings are one course, and which characters a number may have, are tried on
+  whole classes of Unicode. So finding a repeated course, under an older key or today's, isn't proved.
+- **The remaining rules.** These include who is on the staff lists, which courses are make-ups, when
+  a certificate shows as expired, how a standing splits carried hours into spent and expiring, changes
+  of rules, and what a deletion frees. Generated histories compare most of them with a plain model.
+- **Races, crashes, retries, upgrades and the largest inputs.** These are tried in simulations, or by
+  scripts that run two real servers.
+
+Nothing checks that a course was really taken, is in the category that's claimed, or isn't an earlier
+one under another name, such as `ETH-1O1` for `ETH-101`, or `1 1/2` for `1½`. Reviewers judge that.
+
+## Working on it
+`stet test` runs the quick tests. Before you land a change, run `stet prove --thorough` and
+`stet test --thorough --scripts`, which also needs Python 3 and psql.
+
+| To find | Read |
 |-|-|
-| A submission | The cycle is open and accepts its category. The course was completed between the cycle's start and its deadline, and no later than today. |
-| A make-up | The cycle is short, and the category has no cap or its credited hours are below it. |
-| A renewal's hours | The cycle has begun, is still open, has nothing pending, and has enough capped and carried hours for its requirement and extra hours. |
-| A renewal's courses | None of the cycle's credits has the same course key as another of the credits that were found. |
-| A correction | The submission is credited and has fewer than 20 corrections, and its cycle is open. The new hours are different, and no more than were submitted. |
-| An extension | The cycle is open and has fewer than 20 extensions. The date is 1 to 365 days after `ends_on`, and not before the deadline. |
-| A deletion | The certificate's open cycle is its first, and has no credited submissions. |
-| An administrator or a reviewer | The caller has that role. |
-| Who may renew | The caller is an administrator, or isn't staff. |
-
-**The proofs stop there.** These are only tested: that each route makes the right checks, that the
-right rows are read, added up and saved, that requests and replies carry the right values, which
-courses are make-ups, whose account a token opens, and that reviewers count as staff.
-
-**Checked by the database at every commit,** whichever program writes, unless it removes the checks:
-- A renewal has enough hours, for its extra hours too, and the right carryover, with no make-ups in
-  it. Both are worked out again from the submissions. It isn't dated before its cycle begins, and
-  leaves nothing pending.
-- A certificate is a professional's, and has exactly one open cycle. Each later cycle begins the day
-  after the last one's `ends_on`, with the hours that it carried out.
-- No cycle has its start, `ends_on` or carried hours changed. A renewed one can't be changed or
-  deleted at all, and takes no more submissions.
-- A cycle is only deleted along with its certificate, and a certificate along with all of its cycles
-  and submissions.
-- A cycle begins with no extension. Its deadline and extra hours change only along with one more
-  extension that has them and names an administrator, and the earlier ones stay as they were. Its
-  deadline never moves earlier, or more than 365 days past `ends_on`.
-- A course was completed by its cycle's deadline, and is marked as a make-up exactly if that was after
-  `ends_on`.
-- A submission begins as pending, and its cycle, course, category, hours and date never change. Its
-  decision names an account that's a reviewer, and roles don't change. Once it's decided, only a
-  correction changes it. A credited one can't be deleted, and a rejected one only with its cycle.
-- Credited hours change only in an open cycle, and along with one more correction that has the old and
-  new hours and names a reviewer. The first decision and the earlier corrections stay as they were.
-- No two certificates have spellings of one number, such as RN-1 and rn-1, apart from those that were
-  stored before this rule, which are marked as twins. That their number stays taken until the last
-  of them is deleted is only tested.
-- A professional has at most one pending or credited submission for each course key, which the server
-  makes from the provider and the code.
-
-The database can't tell who is writing, so plain SQL can still decide or correct in a real
-reviewer's name, extend in a real administrator's, change an open cycle's rules, make up a course key,
-or mark a twin.
-
-**Only tested:**
-- That one professional learns nothing of another's records. Scenes are played twice, with one
-  person's records changed, and the other has to get the same bytes from every route. That doesn't
-  cover timing, or the gaps between ids (see Limits). A generated test tries each route as each
-  role, and a scene does that for credit, reject and deleting a certificate, which only work once.
-- That two spellings of a course get one key. That's tried on all of Unicode's symbols, punctuation,
-  blanks, invisible characters and changes of case, on five alphabets' accents, and on lists of
-  look-alike letters, and of letters and numbers in circles and squares. The server compares courses
-  that were stored under an older key, also before it raises a credit or renews a cycle, and the
-  database doesn't.
-- Which characters a new number may have, which is tried on all of Unicode, that a blank note is
-  refused, and that each list refuses the parameters that it doesn't take.
-- Who is on the shortfall and unrenewed lists and the hours that they show, that those and the
-  standing follow a correction or an extension, when a certificate shows as expired, when a make-up
-  gets `not_short` or `category_full`, and changes of rules. Generated histories of three
-  certificates, in which deadlines pass and an older release has credited courses twice, are compared
-  with a plain model.
-- That a deletion frees the certificate's number and courses, and changes nothing that's shown of
-  any other.
-- Races, crashes and retries, in simulations and in scripts that race two real servers. Both race a
-  renewal against a correction, and against an extension, and a deletion against a submission, a
-  credit, an extension and a renewal. One script changes a large program's rules while the office is
-  at work. It needs psql, as does the one that renews beside thousands of older courses.
-
-**Left to reviewers:** that a course was really taken, is in the category that's claimed, and isn't
-an earlier one under another name. That includes a look-alike that isn't on the list, such as the
-letter O for a zero, and other ways of writing a course, such as `1 1/2` for `1½`.
+| The routes of each subject | The modules that src/main.stet adds |
+| Who may reach which rows | src/access.stet |
+| The arithmetic of hours | src/hours.stet |
+| How a course counts once, and when a number is taken | src/courses.stet and src/numbers.stet |
+| Today's tables and database rules | src/tables.sql and src/database.stet |
+| The steps that each release added to the database | src/migrations.stet |
+| The tests' helpers | src/office.tests, src/plain_sql.tests and test/service.py |
+| The plain model, and the histories that are played on it | src/model.tests and src/histories.tests |
